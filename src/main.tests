@@ -1,0 +1,85 @@
+// These tests run the real server on a simulated network, disk and clock.
+import json { Json }
+import time
+import server/scenarios { Reply, TestClient, anonymous, as_user, kill, start }
+
+with scenarios
+
+const tokens: List<Text> = [
+  "GROWER_TOKENS=ann:ann-0123456789abcdef",
+  "SENSOR_TOKENS=probe:probe-0123456789abcdef",
+]
+
+fn with_server(scene: fn()) { scenarios.run(main, settings: tokens, scene) }
+
+fn client(name: Str) -> TestClient {
+  as_user(name).with_header("authorization", "Bearer {name}-0123456789abcdef")
+}
+
+fn sensor() -> TestClient { client("probe") }
+
+// The time that's this many minutes into 2027.
+fn minute(count: Int) -> Moment {
+  (time.parse("2027-01-01T00:00:00Z") else panic("that's a time")) + 1m * count
+}
+
+data Sent is Json { at: Moment, humidity: Int }
+
+// Posts a reading for each minute, from `first_minute` on.
+fn post_series(zone: Str, first_minute: Int, values: [Int]) -> Reply {
+  sent =
+    List.filled_by(values.size, i => Sent { at: minute(first_minute + i), humidity: values[i] })
+  sensor().post("/zones/{zone}/readings", json.object().put("readings", sent).finish())
+}
+
+test "readings survive a crash, and a batch that's sent again changes nothing" {
+  with_server(() => {
+    expect post_series("a", 0, [50, 60]).body == `{"accepted":2,"changed":2}`
+    kill()
+    start([])
+    expect post_series("a", 0, [50, 60]).body == `{"accepted":2,"changed":0}`
+    expect post_series("a", 0, [50, 61]).body == `{"accepted":2,"changed":1}`
+  })
+}
+
+test "a batch with a bad reading is refused whole" {
+  with_server(() => {
+    good = `{"at":"2027-01-01T00:00:00Z","humidity":50}`
+    for bad in [
+      `{"at":"2027-01-01T00:01:00Z","humidity":100.01}`,
+      `{"at":"2027-01-01T00:01:00Z","humidity":-1}`,
+      `{"at":"2027-01-01T00:01:00Z"}`,
+      `{"at":"yesterday","humidity":50}`,
+      `{"at":"0000-12-31T23:59:59Z","humidity":50}`,
+      `{"at":"9999-01-01T00:00:00Z","humidity":50}`,
+    ] {
+      expect sensor().post("/zones/a/readings", "\{\"readings\":[{good},{bad}]}").status() == 400
+    }
+
+    expect post_series("Bay", 0, [50]).status() == 404
+    expect post_series("a", 0, List.filled(5_001, 50)).status() == 400
+    expect post_series("a", 0, [50]).int_at("changed") == 1
+  })
+}
+
+test "a caller needs a token" {
+  with_server(() => {
+    for stranger in [anonymous(), client("eve")] {
+      expect stranger.post("/zones/a/readings", `{"readings":[]}`).status() == 401
+    }
+  })
+}
+
+test "the server won't start if a sensor could pass for a grower" {
+  scenarios.run(
+    main,
+    autostart: false,
+    settings: [
+      tokens[0],
+      each("SENSOR_TOKENS=probe:ann-0123456789abcdef", "SENSOR_TOKENS=ann:probe-0123456789abcdef"),
+    ],
+    () => {
+      expect scenarios.run_command("").stderr.contains("can't share a name or a token")
+    },
+  )
+}

@@ -1,0 +1,43 @@
+// The routes for a zone's readings.
+import json { Json }
+import server/http { Request, Response, SignedIn }
+import server/verbs { Verbs }
+import ./series { Humidity, Name, Percent, Time }
+import ./state { database }
+
+pub fn add_routes(edit router: http.Router<Text>) {
+  // A sensor may not wait for the reply, so its readings are saved even if it has hung up.
+  router.with(http.Options { max_body: 1 << 20, slow: :finish }, group => {
+    group.write("POST /zones/:zone/readings", add)
+  })
+}
+
+// Sensors send floats such as 71.300003, so this takes any number of places.
+type Measured = F64 where 0.0 <= it <= 100.0, "must be 0 to 100"
+
+fn to_humidity(measured: Measured) -> Humidity {
+  rounded = Percent.from_float(measured, :half_even) else panic("a percentage fits a Decimal")
+  Humidity.of(rounded) else panic("rounding keeps a number from 0 to 100")
+}
+
+data NewReading is Json { at: Time, humidity: Measured }
+
+type NewReadings = List<NewReading> where it.size <= 5_000, "can have at most 5,000 readings"
+
+data Batch is Json { sensor: Name = "main", readings: NewReadings }
+data Receipt is Json { accepted: Int, changed: Int }
+
+fn add(caller: SignedIn<Text>, request: Request, zone: Name, batch: Batch) -> Response {
+  database.write(request, caller, (state, _) => {
+    var changed = 0
+    for reading in batch.readings {
+      if state.record(zone, batch.sensor, reading.at, to_humidity(reading.humidity)) {
+        changed += 1
+      }
+    }
+
+    http.json_of(200, Receipt { accepted: batch.readings.size, changed })
+  })
+}
+
+expect to_humidity(71.300003) == 71.3 and to_humidity(99.999) == 100 and to_humidity(0.0) == 0

@@ -1,0 +1,21 @@
+// The routes never break a rule in `State.rules`, so these tests do, to show that it would notice.
+
+fn is_allowed(before: State, make_edit: fn(edit State)) -> Bool {
+  var after = copy before, tx = saved_state.fake_tx("ann", Moment.epoch())
+  make_edit(edit after)
+  saved_state.run_rules(before, after, edit tx)
+  tx.broken_rule is none
+}
+
+const at = Moment.epoch()
+
+fn with_one_reading() -> State {
+  var state = State {}
+  _ = state.record("a", "main", at, 50)
+  state
+}
+
+test "a reading can be corrected, but not removed" {
+  expect is_allowed(with_one_reading(), state => { _ = state.record("a", "main", at, 60) })
+  expect not is_allowed(with_one_reading(), state => state.readings.remove(("a", at, "main")))
+}
