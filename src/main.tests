@@ -1,5 +1,6 @@
 // These tests run the real server on a simulated network, disk and clock.
 import json { Json }
+import tasks
 import time
 import server/scenarios { Reply, TestClient, anonymous, as_user, kill, start }
 
@@ -16,6 +17,7 @@ fn client(name: Str) -> TestClient {
   as_user(name).with_header("authorization", "Bearer {name}-0123456789abcdef")
 }
 
+fn grower() -> TestClient { client("ann") }
 fn sensor() -> TestClient { client("probe") }
 
 // The time that's this many minutes into 2027.
@@ -82,4 +84,49 @@ test "the server won't start if a sensor could pass for a grower" {
       expect scenarios.run_command("").stderr.contains("can't share a name or a token")
     },
   )
+}
+
+fn get_series(zone: Str, from: Int, to: Int, more: Str = "") -> Reply {
+  grower().get("/zones/{zone}/readings?from={minute(from)}&to={minute(to)}{more}")
+}
+
+test "a series is listed in the order of its times, a page at a time" {
+  with_server(() => {
+    _ = post_series("a", 2, [52, 53, 54])
+    _ = post_series("a", 0, [50, 51])
+    _ = post_series("ab", 0, [90, 91, 92])
+
+    first = get_series("a", 1, 4, "&limit=2")
+    expect first.json_at("readings.0")
+      == `{"at":"2027-01-01T00:01:00.000Z","sensor":"main","humidity":51.00}`
+    expect first.json_at("readings.1.humidity") == "52.00"
+
+    second = get_series("a", 1, 4, "&limit=2&cursor={first.text_at("next")}")
+    expect second.int_at("readings.size") == 1 and second.json_at("next") == "null"
+    expect second.json_at("readings.0.humidity") == "53.00"
+    expect get_series("a", 4, 1).status() == 400
+  })
+}
+
+test "two sensors in a zone can report the same moment" {
+  with_server(() => {
+    for name in ["north", "south"] {
+      sent = [Sent { at: minute(0), humidity: 50 }]
+      batch = json.object().put("sensor", name).put("readings", sent).finish()
+      expect sensor().post("/zones/a/readings", batch).int_at("changed") == 1
+    }
+
+    expect get_series("a", 0, 1).int_at("readings.size") == 2
+  })
+}
+
+// This runs many times, each with a different crash, power loss or disk fault.
+test "whatever fails, an accepted batch is kept, and no batch is kept in part" {
+  with_server(() => {
+    replies = simulate(() => tasks.map_index(2, i => post_series("a", 10 * i, [50, 51, 52])))
+    for i, reply in replies {
+      saved = get_series("a", 10 * i, 10 * i + 10).int_at("readings.size")
+      expect saved == 3 or (saved == 0 and reply.end is not :status(200))
+    }
+  })
 }

@@ -1,6 +1,7 @@
 // The routes for a zone's readings.
+import error
 import json { Json }
-import server/http { Request, Response, SignedIn }
+import server/http { Request, Response, SignedIn, Staff }
 import server/verbs { Verbs }
 import ./series { Humidity, Name, Percent, Time }
 import ./state { database }
@@ -10,6 +11,8 @@ pub fn add_routes(edit router: http.Router<Text>) {
   router.with(http.Options { max_body: 1 << 20, slow: :finish }, group => {
     group.write("POST /zones/:zone/readings", add)
   })
+
+  router.read("GET /zones/:zone/readings", list)
 }
 
 // Sensors send floats such as 71.300003, so this takes any number of places.
@@ -41,3 +44,22 @@ fn add(caller: SignedIn<Text>, request: Request, zone: Name, batch: Batch) -> Re
 }
 
 expect to_humidity(71.300003) == 71.3 and to_humidity(99.999) == 100 and to_humidity(0.0) == 0
+
+type PageSize = Int where 1 <= it <= 5_000
+data Wanted is http.Query { from: Time, to: Time, cursor: Text = "", limit: PageSize = 1_000 }
+
+data ReadingView is Json { at: Moment, sensor: Text, humidity: Humidity }
+data ReadingsView { readings: List<ReadingView>, next: Text? }
+ReadingsView is Json { writes_null = true }
+
+fn list(_: Staff<Text>, request: Request, zone: Name, wanted: Wanted) -> ReadingsView {
+  error.check(wanted.from <= wanted.to, "`from` can't be after `to`", code: "bad_range")
+  database.read(request, state => {
+    rows = state.readings.all().under(zone).from((zone, wanted.from)).before((zone, wanted.to))
+    page = rows.page(wanted.cursor, wanted.limit, ((_, at, sensor), humidity) => {
+      ReadingView { at, sensor, humidity }
+    })
+
+    ReadingsView { readings: page.items, next: page.next }
+  })
+}
