@@ -8,10 +8,12 @@ import server/http
 import server/saved_state
 import server/saved_state_disk
 import ./access
+import ./neighbors
 import ./readings
 import ./state { database }
 
 fn add_routes(edit router: http.Router<Text>) {
+  neighbors.add_routes(edit router)
   readings.add_routes(edit router)
   router.health("/healthz", () => true)
 }

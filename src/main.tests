@@ -2,6 +2,8 @@
 import json { Json }
 import tasks
 import time
+import server/access_test { Customer }
+import server/request_search
 import server/scenarios { Reply, TestClient, anonymous, as_user, kill, start }
 
 with scenarios
@@ -129,4 +131,45 @@ test "whatever fails, an accepted batch is kept, and no batch is kept in part" {
       expect saved == 3 or (saved == 0 and reply.end is not :status(200))
     }
   })
+}
+
+fn connect(first: Str, second: Str) {
+  expect grower().put("/neighbors/{first}/{second}", "").status() == 204
+}
+
+test "two zones are neighbors whichever is named first" {
+  with_server(() => {
+    connect("b", "a")
+    connect("a", "b")
+    connect("c", "b")
+    expect grower().get("/neighbors").json_at("pairs")
+      == `[{"first":"a","second":"b"},{"first":"b","second":"c"}]`
+
+    expect grower().delete("/neighbors/b/a").status() == 204
+    expect grower().delete("/neighbors/a/b").status() == 404
+    expect grower().put("/neighbors/a/a", "").status() == 400
+    expect grower().get("/neighbors").json_at("pairs") == `[{"first":"b","second":"c"}]`
+  })
+}
+
+// Creates a pair of neighbors with readings. Every grower shares them.
+fn set_up_customer(name: Str) -> Customer {
+  connect("{name}-a", "{name}-b")
+  expect post_series("{name}-a", 0, [50, 60]).status() == 200
+  expect get_series("{name}-a", 0, 2).status() == 200
+  Customer {
+    people: [grower(), sensor()],
+    refused: [(sensor(), "GET PUT DELETE /* except /healthz")],
+  }
+}
+
+// This finds each route by itself, including any that's added later.
+test "a stranger can't use any route, and a sensor can only post readings" {
+  set_time_limit(5m)
+  access_test.run(with_server, set_up_customer, [:shared("/*")])
+}
+
+test "no sequence of requests breaks a rule or gets a 500" (seed: request_search.Seed) {
+  set_time_limit(5m)
+  request_search.run(with_server, seed, set_up_customer)
 }

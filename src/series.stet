@@ -1,4 +1,5 @@
-// What a zone's series is made of.
+// Zones, and what their series are made of.
+import json { Json }
 
 // The name of a zone or a sensor. It's safe in a path and in a file's name.
 pub type Name = Text where is_name(it), "must be 1 to 64 of a-z, 0-9, - and _"
@@ -8,6 +9,9 @@ const name_letters = ascii_set_where(c => c is 'a'..='z' | '0'..='9' | '-' | '_'
 fn is_name(text: Str) -> Bool {
   1 <= text.size <= 64 and text.bytes.all(c => name_letters.has(c))
 }
+
+// Two zones. Their order decides the sign of a lag.
+pub data Pair is Json { first: Text, second: Text }
 
 // Relative humidity, in percent.
 pub type Percent = Decimal(2)

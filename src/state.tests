@@ -19,3 +19,18 @@ test "a reading can be corrected, but not removed" {
   expect is_allowed(with_one_reading(), state => { _ = state.record("a", "main", at, 60) })
   expect not is_allowed(with_one_reading(), state => state.readings.remove(("a", at, "main")))
 }
+
+test "a pair is two different zones, in the order of their names" {
+  expect is_allowed(State {}, state => state.add_neighbors(Pair { first: "b", second: "a" }))
+  expect not is_allowed(State {}, state => state.add_neighbors(Pair { first: "a", second: "a" }))
+  expect not is_allowed(State {}, state => state.neighbors.insert(("b", "a"), Border {}))
+}
+
+fn add_pairs(edit state: State, count: Int) {
+  for i in 0..count { state.add_neighbors(Pair { first: "a", second: "b{i}" }) }
+}
+
+test "there are at most 1,000 pairs" {
+  expect is_allowed(State {}, state => add_pairs(edit state, 1_000))
+  expect not is_allowed(State {}, state => add_pairs(edit state, 1_001))
+}
