@@ -1,0 +1,61 @@
+// How time is cut into windows, and each window into sample steps.
+import ./series { Humidity, Time }
+
+// These limits keep the work for one window to seconds.
+pub const max_window_steps = 1_440
+pub type StepSeconds = Int where 1 <= it <= 3_600
+pub type WindowSteps = Int where 3 <= it <= max_window_steps
+
+pub data Grid { step_seconds: StepSeconds, window_steps: WindowSteps }
+
+pub data Window { start: Moment, end: Moment }
+
+pub fn Window.contains(self, at: Moment) -> Bool { @start <= at < @end }
+
+pub fn Grid.window_seconds(self) -> Int { @step_seconds * @window_steps }
+
+// Windows follow one another from the start of 1970 in UTC, in both directions.
+pub fn Grid.window_of(self, at: Time) -> Window {
+  claim never panics
+  claim result.start <= at < result.end
+  claim result.end.micros() - result.start.micros() == @step_seconds * @window_steps * 1_000_000
+
+  length = @window_seconds()
+  start = at.seconds().floor_div(length) * length
+  Window { start: Moment.from_seconds(start), end: Moment.from_seconds(start + length) }
+}
+
+// Windows never overlap, so the one that `window_of` gives is the only one that has that time.
+pub proof fn each_time_has_one_window(grid: Grid, at: Time, other: Time) {
+  claim grid.window_of(other).contains(at) == (grid.window_of(other) == grid.window_of(at))
+}
+
+// One zone's humidity at each step of a window, in hundredths of a percent. It's none for a step
+// that has no reading.
+pub type Sample = Int where 0 <= it <= 10_000
+pub type Samples = List<Sample?> where it.size <= max_window_steps
+
+// Averages the readings in each step. Only totals are kept, so the order they come in is lost.
+pub type Sampler { start: Moment, step: Duration, steps: List<StepTotal> }
+type StepTotal { sum: Int = 0, count: Int = 0 }
+
+pub fn Sampler.new(grid: Grid, window: Window) -> Sampler {
+  steps = List.filled(grid.window_steps, StepTotal {})
+  Sampler { start: window.start, step: Duration.from_seconds(grid.step_seconds), steps }
+}
+
+// `at` has to be in the window.
+pub fn Sampler.add(edit self, at: Moment, humidity: Humidity) {
+  require at >= @start
+
+  edit total = @steps[(at - @start) / @step]
+  total.sum += humidity.units
+  total.count += 1
+}
+
+pub fn Sampler.samples(self) -> Samples { @steps.map(total => total.mean()) }
+
+fn StepTotal.mean(self) -> Sample? {
+  if @count == 0 { return none }
+  @sum.mul_div(1, @count, :half_even) else panic("a mean is no larger than its sum")
+}

@@ -1,0 +1,32 @@
+import time
+
+const hourly = Grid { step_seconds: 600, window_steps: 6 }
+
+fn at(text: Str) -> Time { time.parse(text) else panic("that's a time") }
+
+test "a window has its start, and not its end" {
+  nine = Window { start: at("2027-01-07T09:00:00Z"), end: at("2027-01-07T10:00:00Z") }
+  expect hourly.window_of(at("2027-01-07T09:00:00Z")) == nine
+  expect hourly.window_of(at("2027-01-07T09:59:59.999999Z")) == nine
+  expect hourly.window_of(at("2027-01-07T11:30:00+02:00")) == nine
+  expect hourly.window_of(at("2027-01-07T10:00:00Z")).start == nine.end
+}
+
+test "a time before 1970 is in the window that starts before it" {
+  expect hourly.window_of(at("1969-12-31T23:59:59.5Z")).start == at("1969-12-31T23:00:00Z")
+}
+
+test "the longest windows of the first and last times can be written" {
+  longest = Grid { step_seconds: 3_600, window_steps: max_window_steps }
+  window = longest.window_of(at(each("0001-01-01T00:00:00Z", "9998-12-31T23:59:59.999999Z")))
+  for edge in [window.start, window.end] { expect time.parse(time.format(edge)) == edge }
+}
+
+test "a step's sample is the mean of its readings, and a step with none has no sample" {
+  var sampler = Sampler(hourly, hourly.window_of(at("2027-01-07T09:00:00Z")))
+  sampler.add(at("2027-01-07T09:59:59.999999Z"), 100)
+  sampler.add(at("2027-01-07T09:09:59Z"), 61)
+  sampler.add(at("2027-01-07T09:10:00Z"), 0)
+  sampler.add(at("2027-01-07T09:00:00Z"), 50)
+  expect sampler.samples() == [5_550, 0, none, none, none, 10_000]
+}
