@@ -1,0 +1,69 @@
+// Deciding which zones are likely sources of the damp, from one window's lags.
+import ./correlation { Correlation }
+import ./lags { Fit }
+import ./series { Pair }
+
+// Two neighbors, and their best fit in a window if they have one.
+pub data Link { pair: Pair, fit: Fit? }
+
+pub fn Link.leader(self) -> Str? {
+  claim result == match @fit?.lag {
+    some(lag) if lag > 0 => some(@pair.first[..])
+    some(lag) if lag < 0 => some(@pair.second[..])
+    else => none
+  }
+
+  lag = try @fit?.lag
+  if lag > 0 { @pair.first } else if lag < 0 { @pair.second } else { none }
+}
+
+// Whether `zone` is one of the two, and they correlate at least this strongly.
+pub spec fn ties(link: Link, zone: Str, min_correlation: Correlation) -> Bool {
+  (link.pair.first == zone or link.pair.second == zone)
+    and link.fit is some(fit)
+    and fit.correlation >= min_correlation
+}
+
+// A likely source correlates strongly with some neighbor, and leads every neighbor that it does.
+pub fn likely_sources(links: [Link], min_correlation: Correlation) -> List<Text> {
+  claim every zone: Text {
+    result.has(zone)
+      == ((any link in links { ties(link, zone, min_correlation) })
+        and (every link in links {
+          if ties(link, zone, min_correlation) { link.leader() == zone }
+        }))
+  }
+
+  // A grower is never sent to a zone that clearly turned damp after its neighbor.
+  claim every link in links {
+    if link.pair.first != link.pair.second
+        and link.fit is some(fit)
+        and fit.correlation >= min_correlation
+        and fit.lag is some(lag) {
+      not result.has(if lag > 0 { link.pair.second } else { link.pair.first })
+    }
+  }
+
+  var leaders = Set<Text>(), others = Set<Text>()
+  for at, link in links {
+    invariant every zone: Text {
+      leaders.has(zone) == any i in 0..at {
+        ties(links[i], zone, min_correlation) and links[i].leader() == zone
+      }
+    }
+
+    invariant every zone: Text {
+      others.has(zone) == any i in 0..at {
+        ties(links[i], zone, min_correlation) and links[i].leader() != zone
+      }
+    }
+
+    fit = link.fit else continue
+    if fit.correlation < min_correlation { continue }
+    Pair { first, second } = link.pair
+    if link.leader() == first { leaders.add(first) } else { others.add(first) }
+    if link.leader() == second { leaders.add(second) } else { others.add(second) }
+  }
+
+  leaders.keys().filter(zone => not others.has(zone)).sorted()
+}
