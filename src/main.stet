@@ -11,10 +11,12 @@ import ./access
 import ./neighbors
 import ./readings
 import ./state { database }
+import ./tuning_routes
 
 fn add_routes(edit router: http.Router<Text>) {
   neighbors.add_routes(edit router)
   readings.add_routes(edit router)
+  tuning_routes.add_routes(edit router)
   router.health("/healthz", () => true)
 }
 

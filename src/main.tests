@@ -152,6 +152,39 @@ test "two zones are neighbors whichever is named first" {
   })
 }
 
+fn retune(body: Str) { expect grower().patch("/settings", body).status() == 200 }
+
+test "a change to the settings keeps those that it leaves out, and survives a crash" {
+  with_server(() => {
+    retune(`{"max_lag_steps":5}`)
+    retune(`{"min_correlation":0.85}`)
+    kill()
+    start([])
+    settings = grower().get("/settings")
+    expect settings.int_at("max_lag_steps") == 5 and settings.int_at("window_steps") == 180
+    expect settings.json_at("min_correlation") == "0.850000"
+  })
+}
+
+test "settings that are out of range, or leave no room for the longest lag, are refused" {
+  with_server(() => {
+    before = grower().get("/settings").body
+    for bad in [
+      `{"step_seconds":0}`,
+      `{"window_steps":1441}`,
+      `{"window_steps":59}`,
+      `{"max_lag_steps":-1}`,
+      `{"min_overlap_steps":2}`,
+      `{"min_correlation":0}`,
+      `{"min_correlation":1.1}`,
+    ] {
+      expect grower().patch("/settings", bad).status() == 400
+    }
+
+    expect grower().get("/settings").body == before
+  })
+}
+
 // Creates a pair of neighbors with readings. Every grower shares them.
 fn set_up_customer(name: Str) -> Customer {
   connect("{name}-a", "{name}-b")
@@ -159,7 +192,7 @@ fn set_up_customer(name: Str) -> Customer {
   expect get_series("{name}-a", 0, 2).status() == 200
   Customer {
     people: [grower(), sensor()],
-    refused: [(sensor(), "GET PUT DELETE /* except /healthz")],
+    refused: [(sensor(), "GET PUT PATCH DELETE /* except /healthz")],
   }
 }
 

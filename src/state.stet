@@ -2,6 +2,7 @@
 import server/saved_state { Tx }
 import server/store
 import ./series { Humidity, Name, Pair, Time }
+import ./tuning { Tuning }
 
 // A reading's zone, time and sensor. One zone's readings in a window are next to each other.
 pub type ReadingKey = (Text, Moment, Text)
@@ -12,6 +13,7 @@ data Border {}
 pub type State {
   pub readonly readings: store.Table<ReadingKey, Humidity, store.OnDisk> = store.Table(),
   neighbors: store.Table<(Text, Text), Border> = store.Table(),  // by `border_key`
+  pub readonly tuning: Tuning = Tuning {},
 }
 
 pub State is store.Tables
@@ -51,10 +53,12 @@ pub fn State.remove_neighbors(edit self, pair: Pair) -> Bool {
   true
 }
 
+pub fn State.retune(edit self, tuning: Tuning) { @tuning = tuning }
+
 pub State is saved_state.Stored {
   fn rules(before: State, after: State, edit tx: Tx) {
     // A new table won't compile until it's listed here. Give it a rule, or write `name: _`.
-    State { readings, neighbors } = after
+    State { readings, neighbors, tuning: _ } = after
 
     none_removed = readings.all_changes(before.readings, (_, _, saved) => saved is not none)
     kept_readings = tx.keeps_rule("a reading is never removed", none_removed)
