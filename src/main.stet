@@ -10,12 +10,14 @@ import server/saved_state_disk
 import ./access
 import ./neighbors
 import ./readings
+import ./reports
 import ./state { database }
 import ./tuning_routes
 
 fn add_routes(edit router: http.Router<Text>) {
   neighbors.add_routes(edit router)
   readings.add_routes(edit router)
+  reports.add_routes(edit router)
   tuning_routes.add_routes(edit router)
   router.health("/healthz", () => true)
 }

@@ -185,11 +185,70 @@ test "settings that are out of range, or leave no room for the longest lag, are 
   })
 }
 
+// Twelve minutes' readings, with a damp spell that peaks in this one.
+fn spell_at(peak: Int) -> List<Int> {
+  List.filled_by(12, step => max(90 - 15 * (step - peak).abs(), 50))
+}
+
+// Makes windows of twelve minutes, with lags of up to three.
+fn use_short_windows() {
+  retune(`{"window_steps":12,"max_lag_steps":3,"min_overlap_steps":4}`)
+}
+
+fn window_at(count: Int) -> Reply { grower().get("/windows/{minute(count)}") }
+
+test "damp that spreads from the middle bay is traced to it" {
+  with_server(() => {
+    use_short_windows()
+    for (first, second) in [("a", "b"), ("b", "c"), ("c", "d")] { connect(first, second) }
+    for (zone, peak) in [("a", 6), ("b", 4), ("c", 5)] { _ = post_series(zone, 12, spell_at(peak)) }
+
+    answer = window_at(each(12, 23))
+    expect answer.text_at("start") == "2027-01-01T00:12:00.000Z"
+    expect answer.text_at("end") == "2027-01-01T00:24:00.000Z"
+    expect answer.json_at("pairs.0")
+      == `{"first":"a","second":"b","lag_steps":-2,"lag_seconds":-120,"correlation":1.000000,"leader":"b"}`
+    expect answer.json_at("pairs.1")
+      == `{"first":"b","second":"c","lag_steps":1,"lag_seconds":60,"correlation":1.000000,"leader":"b"}`
+    expect answer.json_at("pairs.2")
+      == `{"first":"c","second":"d","lag_steps":null,"lag_seconds":null,"correlation":null,"leader":null}`
+    expect answer.json_at("likely_sources") == `["b"]`
+
+    for outside in [11, 24] {
+      expect window_at(outside).json_at("pairs.0.correlation") == "null"
+    }
+  })
+}
+
+test "a reading counts at its window's start, and not at its end" {
+  with_server(() => {
+    retune(`{"window_steps":3,"max_lag_steps":0,"min_overlap_steps":3}`)
+    connect("a", "b")
+    _ = post_series("a", 2, [99, 10, 20, 30, 0])
+    _ = post_series("b", 2, [0, 10, 30, 20, 99])
+    expect window_at(3).json_at("pairs.0.correlation") == "0.500000"
+  })
+}
+
+test "any time that a reading may have has a window" {
+  with_server(() => {
+    connect("a", "b")
+    for at in ["0001-01-01T00:00:00Z", "1969-12-31T23:59:59.999999Z", "9998-12-31T23:59:59+01:00"] {
+      batch = "\{\"readings\":[\{\"at\":\"{at}\",\"humidity\":50}]}"
+      expect sensor().post("/zones/a/readings", batch).status() == 200
+      expect grower().get("/windows/{at}").status() == 200
+    }
+
+    expect grower().get("/windows/9999-06-01T00:00:00Z").status() == 404
+  })
+}
+
 // Creates a pair of neighbors with readings. Every grower shares them.
 fn set_up_customer(name: Str) -> Customer {
   connect("{name}-a", "{name}-b")
   expect post_series("{name}-a", 0, [50, 60]).status() == 200
   expect get_series("{name}-a", 0, 2).status() == 200
+  expect window_at(0).status() == 200
   Customer {
     people: [grower(), sensor()],
     refused: [(sensor(), "GET PUT PATCH DELETE /* except /healthz")],

@@ -55,7 +55,7 @@ ReadingsView is Json { writes_null = true }
 fn list(_: Staff<Text>, request: Request, zone: Name, wanted: Wanted) -> ReadingsView {
   error.check(wanted.from <= wanted.to, "`from` can't be after `to`", code: "bad_range")
   database.read(request, state => {
-    rows = state.readings.all().under(zone).from((zone, wanted.from)).before((zone, wanted.to))
+    rows = state.series(zone, wanted.from, wanted.to)
     page = rows.page(wanted.cursor, wanted.limit, ((_, at, sensor), humidity) => {
       ReadingView { at, sensor, humidity }
     })

@@ -11,7 +11,7 @@ pub type ReadingKey = (Text, Moment, Text)
 data Border {}
 
 pub type State {
-  pub readonly readings: store.Table<ReadingKey, Humidity, store.OnDisk> = store.Table(),
+  readings: store.Table<ReadingKey, Humidity, store.OnDisk> = store.Table(),
   neighbors: store.Table<(Text, Text), Border> = store.Table(),  // by `border_key`
   pub readonly tuning: Tuning = Tuning {},
 }
@@ -27,6 +27,18 @@ pub fn State.record(edit self, zone: Name, sensor: Name, at: Time, humidity: Hum
   if @readings.get(key) == humidity { return false }
   @readings.put(key, humidity)
   true
+}
+
+// A zone's readings from `from` until just before `to`, in the order of their times.
+pub fn State.series(
+  self,
+  zone: Str,
+  from: Moment,
+  to: Moment,
+) -> store.Iter<ReadingKey, Humidity, store.OnDisk> {
+  claim not result.has_started
+
+  @readings.all().under(zone).from((zone, from)).before((zone, to))
 }
 
 // The key is the same whichever zone is named first.
