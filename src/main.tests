@@ -243,6 +243,28 @@ test "any time that a reading may have has a window" {
   })
 }
 
+fn revisions() -> List<Int> { [0, 12].map(start => window_at(start).int_at("revision")) }
+
+test "a window's revision rises with its own readings, the map and the settings" {
+  with_server(() => {
+    expect revisions() == [0, 0]
+    use_short_windows()
+    connect("a", "b")
+    expect revisions() == [2, 2]
+    _ = post_series("a", 11, [50])
+    expect revisions() == [3, 2]
+
+    // None of these changes anything.
+    _ = post_series("a", 11, [50])
+    connect("b", "a")
+    use_short_windows()
+    expect revisions() == [3, 2]
+
+    _ = grower().delete("/neighbors/a/b")
+    expect revisions() == [4, 4]
+  })
+}
+
 // Creates a pair of neighbors with readings. Every grower shares them.
 fn set_up_customer(name: Str) -> Customer {
   connect("{name}-a", "{name}-b")

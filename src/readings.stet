@@ -3,7 +3,7 @@ import error
 import json { Json }
 import server/http { Request, Response, SignedIn, Staff }
 import server/verbs { Verbs }
-import ./series { Humidity, Name, Percent, Time }
+import ./series { Humidity, Name, Percent, Reading, Time }
 import ./state { database }
 
 pub fn add_routes(edit router: http.Router<Text>) {
@@ -31,15 +31,10 @@ data Batch is Json { sensor: Name = "main", readings: NewReadings }
 data Receipt is Json { accepted: Int, changed: Int }
 
 fn add(caller: SignedIn<Text>, request: Request, zone: Name, batch: Batch) -> Response {
+  readings = batch.readings.map(new => Reading { at: new.at, humidity: to_humidity(new.humidity) })
   database.write(request, caller, (state, _) => {
-    var changed = 0
-    for reading in batch.readings {
-      if state.record(zone, batch.sensor, reading.at, to_humidity(reading.humidity)) {
-        changed += 1
-      }
-    }
-
-    http.json_of(200, Receipt { accepted: batch.readings.size, changed })
+    changed = state.record(zone, batch.sensor, readings)
+    http.json_of(200, Receipt { accepted: readings.size, changed })
   })
 }
 

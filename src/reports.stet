@@ -47,6 +47,7 @@ fn lag_view(link: Link, step_seconds: StepSeconds) -> LagView {
 data WindowView is Json {
   start: Moment,
   end: Moment,
+  revision: Int,
   pairs: List<LagView>,
   likely_sources: List<Text>,
 }
@@ -58,6 +59,7 @@ fn show_window(_: Staff<Text>, request: Request, at: Time) -> WindowView {
     WindowView {
       start: window.start,
       end: window.end,
+      revision: state.revision_of(window),
       pairs: links.map(link => lag_view(link, state.tuning.step_seconds)),
       likely_sources: likely_sources(links, state.tuning.min_correlation),
     }

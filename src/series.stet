@@ -21,4 +21,6 @@ pub type Humidity = Percent where 0 <= it <= 100
 pub type Time = Moment
   where -62_135_596_800 <= it.seconds() < 253_370_764_800, "must be in the years 1 to 9998"
 
+pub data Reading { at: Time, humidity: Humidity }
+
 expect is_name("bay-1") and not is_name("") and not is_name("Bay 1") and not is_name("a".repeat(65))

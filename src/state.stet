@@ -1,8 +1,12 @@
 // The stored data, and the rules that every change to it follows.
+//
+// Each window has a revision, which is how a kept answer is known to be out of date. Whatever could
+// change a window's answer gives it a revision that's higher than any before, in the same change.
 import server/saved_state { Tx }
 import server/store
-import ./series { Humidity, Name, Pair, Time }
+import ./series { Humidity, Name, Pair, Reading, Time }
 import ./tuning { Tuning }
+import ./windows { Window }
 
 // A reading's zone, time and sensor. One zone's readings in a window are next to each other.
 pub type ReadingKey = (Text, Moment, Text)
@@ -14,19 +18,67 @@ pub type State {
   readings: store.Table<ReadingKey, Humidity, store.OnDisk> = store.Table(),
   neighbors: store.Table<(Text, Text), Border> = store.Table(),  // by `border_key`
   pub readonly tuning: Tuning = Tuning {},
+  pub readonly last_revision: Int = 0,
+  // The revision of the last change to the neighbors or the settings, which every window depends
+  // on.
+  pub readonly setup_revision: Int = 0,
+  // The revision of the last change to a window's readings, by the window's start.
+  window_revisions: store.Table<Moment, Int, store.OnDisk> = store.Table(),
 }
 
 pub State is store.Tables
 
 pub const database = saved_state.Database<State>.new()
 
-// Saves a reading, in place of any that this sensor sent for the same time. Returns false if it was
-// already saved, as it is when a sensor sends a batch again.
-pub fn State.record(edit self, zone: Name, sensor: Name, at: Time, humidity: Humidity) -> Bool {
-  key: ReadingKey = (zone, at, sensor)
-  if @readings.get(key) == humidity { return false }
-  @readings.put(key, humidity)
-  true
+pub fn State.revision_of(self, window: Window) -> Int {
+  claim result == max(@setup_revision, @window_revisions.row(window.start) else 0)
+
+  max(@setup_revision, @window_revisions.get(window.start) else 0)
+}
+
+fn State.revise_every_window(edit self) {
+  @last_revision += 1
+  @setup_revision = @last_revision
+}
+
+// Saves each reading, in place of any that this sensor sent for the same time. Returns how many
+// changed anything, which is none of them when a sensor sends a batch again.
+pub fn State.record(edit self, zone: Name, sensor: Name, batch: [Reading]) -> Int {
+  claim @only_adds_readings_to(old self)
+
+  var changed = 0
+  for reading in batch {
+    invariant @only_adds_readings_to(old self)
+
+    key: ReadingKey = (zone, reading.at, sensor)
+    if @readings.get(key) == reading.humidity { continue }
+    @readings.put(key, reading.humidity)
+    @last_revision += 1
+    @window_revisions.put(@tuning.grid().window_of(reading.at).start, @last_revision)
+    changed += 1
+  }
+
+  changed
+}
+
+// What `State.rules` needs to know about a batch.
+spec fn State.only_adds_readings_to(self, before: State) -> Bool {
+  @tuning == before.tuning
+    and @setup_revision == before.setup_revision
+    and identical(@neighbors, before.neighbors)
+    and @last_revision >= before.last_revision
+    and (every start: Moment {
+      @window_revisions.row(start) == before.window_revisions.row(start)
+        or (@window_revisions.row(start) is some(revision)
+          and before.last_revision < revision <= @last_revision)
+    })
+    and (every key: ReadingKey {
+      @readings.row(key) == before.readings.row(key)
+        or (@readings.row(key) is not none
+          and Time.of(key.1) is some(at)
+          and @window_revisions.row(@tuning.grid().window_of(at).start) is some(revision)
+          and revision > before.last_revision)
+    })
 }
 
 // A zone's readings from `from` until just before `to`, in the order of their times.
@@ -56,25 +108,58 @@ pub fn State.are_neighbors(self, pair: Pair) -> Bool { @neighbors.has(border_key
 pub fn State.add_neighbors(edit self, pair: Pair) {
   if @are_neighbors(pair) { return }
   @neighbors.insert(border_key(pair), Border {})
+  @revise_every_window()
 }
 
 // Returns false if they weren't neighbors.
 pub fn State.remove_neighbors(edit self, pair: Pair) -> Bool {
   if not @are_neighbors(pair) { return false }
   @neighbors.remove(border_key(pair))
+  @revise_every_window()
   true
 }
 
-pub fn State.retune(edit self, tuning: Tuning) { @tuning = tuning }
+pub fn State.retune(edit self, tuning: Tuning) {
+  if tuning == @tuning { return }
+  @tuning = tuning
+  @revise_every_window()
+}
 
 pub State is saved_state.Stored {
   fn rules(before: State, after: State, edit tx: Tx) {
     // A new table won't compile until it's listed here. Give it a rule, or write `name: _`.
-    State { readings, neighbors, tuning: _ } = after
+    State { readings, neighbors, tuning, last_revision, setup_revision, window_revisions } = after
 
     none_removed = readings.all_changes(before.readings, (_, _, saved) => saved is not none)
     kept_readings = tx.keeps_rule("a reading is never removed", none_removed)
     proved require kept_readings
+
+    windows_revised = readings.all_changes(before.readings, ((_, at, _), _, _) => {
+      time = Time.of(at) else return false
+      window_revisions.get(tuning.grid().window_of(time).start) is some(revision)
+        and revision > before.last_revision
+    })
+
+    kept_windows = tx.keeps_rule("a new reading gives its window a new revision", windows_revised)
+    proved require kept_windows
+
+    is_same_setup =
+      tuning == before.tuning and neighbors.all_changes(before.neighbors, (_, _, _) => false)
+    setup_revised = before.last_revision < setup_revision <= last_revision
+      or (is_same_setup and setup_revision == before.setup_revision)
+    kept_setup =
+      tx.keeps_rule("a new map or setting gives every window a new revision", setup_revised)
+    proved require kept_setup
+
+    only_new = window_revisions.all_changes(before.window_revisions, (_, _, saved) => {
+      saved is some(revision) and before.last_revision < revision <= last_revision
+    })
+
+    kept_rising = tx.keeps_rule(
+      "a revision is never used again",
+      only_new and before.last_revision <= last_revision,
+    )
+    proved require kept_rising
 
     in_order = neighbors.all_changes(before.neighbors, ((first, second), _, border) => {
       border is none or first < second

@@ -11,19 +11,29 @@ const at = Moment.epoch()
 
 fn with_one_reading() -> State {
   var state = State {}
-  _ = state.record("a", "main", at, 50)
+  _ = state.record("a", "main", [Reading { at, humidity: 50 }])
   state
 }
 
 test "a reading can be corrected, but not removed" {
-  expect is_allowed(with_one_reading(), state => { _ = state.record("a", "main", at, 60) })
-  expect not is_allowed(with_one_reading(), state => state.readings.remove(("a", at, "main")))
+  expect is_allowed(with_one_reading(), state => {
+    _ = state.record("a", "main", [Reading { at, humidity: 60 }])
+  })
+
+  expect not is_allowed(with_one_reading(), state => {
+    // This keeps the rule about revisions.
+    _ = state.record("a", "main", [Reading { at, humidity: 60 }])
+    state.readings.remove(("a", at, "main"))
+  })
 }
 
 test "a pair is two different zones, in the order of their names" {
   expect is_allowed(State {}, state => state.add_neighbors(Pair { first: "b", second: "a" }))
   expect not is_allowed(State {}, state => state.add_neighbors(Pair { first: "a", second: "a" }))
-  expect not is_allowed(State {}, state => state.neighbors.insert(("b", "a"), Border {}))
+  expect not is_allowed(State {}, state => {
+    state.neighbors.insert(("b", "a"), Border {})
+    state.revise_every_window()
+  })
 }
 
 fn add_pairs(edit state: State, count: Int) {
@@ -33,4 +43,28 @@ fn add_pairs(edit state: State, count: Int) {
 test "there are at most 1,000 pairs" {
   expect is_allowed(State {}, state => add_pairs(edit state, 1_000))
   expect not is_allowed(State {}, state => add_pairs(edit state, 1_001))
+}
+
+test "a new reading gives its window a new revision" {
+  state = with_one_reading()
+  expect not is_allowed(state, after => after.readings.put(("a", at, "main"), 60))
+  expect not is_allowed(state, after => {
+    _ = after.record("a", "main", [Reading { at: at + 3h, humidity: 60 }])  // in the next window
+    after.readings.put(("b", at, "main"), 60)
+  })
+}
+
+test "a new map or setting gives every window a new revision" {
+  tuning = Tuning { max_lag_steps: 5 }
+  expect is_allowed(State {}, state => state.retune(tuning))
+  expect not is_allowed(State {}, state => state.tuning = tuning)
+  expect not is_allowed(State {}, state => state.neighbors.insert(("a", "b"), Border {}))
+}
+
+test "a revision is never used again" {
+  state = with_one_reading()
+  expect not is_allowed(state, after => after.last_revision = 0)
+  expect not is_allowed(state, after => after.window_revisions.remove(at))
+  expect not is_allowed(state, after => after.window_revisions.put(at, 0))
+  expect not is_allowed(state, after => after.window_revisions.put(at, 2))
 }
