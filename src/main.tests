@@ -4,7 +4,7 @@ import tasks
 import time
 import server/access_test { Customer }
 import server/request_search
-import server/scenarios { Reply, TestClient, anonymous, as_user, kill, start }
+import server/scenarios { Reply, TestClient, anonymous, as_user, checkpoint, kill, start }
 
 with scenarios
 
@@ -262,6 +262,88 @@ test "a window's revision rises with its own readings, the map and the settings"
 
     _ = grower().delete("/neighbors/a/b")
     expect revisions() == [4, 4]
+  })
+}
+
+// In the first window, zone a leads zone b by two minutes.
+fn set_up_leader() {
+  use_short_windows()
+  connect("a", "b")
+  _ = post_series("a", 0, spell_at(4))
+  _ = post_series("b", 0, spell_at(6))
+}
+
+fn first_lag() -> Int { window_at(0).int_at("pairs.0.lag_steps") }
+
+fn is_worked_out(count: Int) -> Bool {
+  since = checkpoint()
+  expect window_at(count).status() == 200
+  since.was_logged("working out a window")
+}
+
+test "an answer is kept until a reading lands in its own window" {
+  with_server(() => {
+    set_up_leader()
+    expect is_worked_out(0) and is_worked_out(12)
+    expect not is_worked_out(0) and not is_worked_out(11)
+
+    _ = post_series("b", 12, [50])
+    expect not is_worked_out(0) and is_worked_out(12)
+
+    _ = post_series("b", 0, spell_at(3))
+    expect is_worked_out(0) and not is_worked_out(12)
+    expect first_lag() == -1 and window_at(0).json_at("likely_sources") == `["b"]`
+  })
+}
+
+test "a kept answer isn't served after the map or the settings change" {
+  with_server(() => {
+    set_up_leader()
+    expect first_lag() == 2
+    retune(`{"max_lag_steps":1}`)
+    expect first_lag() == 1
+    _ = grower().delete("/neighbors/a/b")
+    expect window_at(0).json_at("pairs") == "[]"
+  })
+}
+
+test "a reading that came while windows had another length isn't missed when they change back" {
+  with_server(() => {
+    set_up_leader()
+    expect first_lag() == 2
+    retune(`{"window_steps":7}`)
+    _ = post_series("b", 7, [0, 100, 0, 100, 0])  // These are now in the window at minute 7.
+    use_short_windows()
+    expect window_at(0).json_at("pairs.0.correlation") != "1.000000"
+  })
+}
+
+test "a late reading isn't hidden by an answer that was being worked out as it came" {
+  with_server(() => {
+    set_up_leader()
+    simulate(only: [], () => {
+      _ = tasks.map_index(3, i => {
+        if i > 0 {
+          expect first_lag() is 2 | -1
+        } else {
+          expect post_series("b", 0, spell_at(3)).status() == 200
+          expect first_lag() == -1
+        }
+      })
+    })
+
+    expect first_lag() == -1
+  })
+}
+
+test "whatever fails, the answer is the one for the readings that were saved" {
+  with_server(() => {
+    set_up_leader()
+    expect first_lag() == 2
+    reply = simulate(() => post_series("b", 0, spell_at(3)))
+    is_saved = get_series("b", 3, 4).json_at("readings.0.humidity") == "90.00"
+    expect is_saved or reply.end is not :status(200)
+    expect first_lag() == if is_saved { -1 } else { 2 }
   })
 }
 

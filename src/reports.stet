@@ -1,6 +1,6 @@
 // The routes that report lags and likely sources.
 import json { Json }
-import server/http { Request, Staff }
+import server/http { Staff }
 import server/verbs { Verbs }
 import ./answers
 import ./correlation { Correlation }
@@ -52,16 +52,15 @@ data WindowView is Json {
   likely_sources: List<Text>,
 }
 
-fn show_window(_: Staff<Text>, request: Request, at: Time) -> WindowView {
-  database.read(request, state => {
-    window = state.tuning.grid().window_of(at)
-    links = answers.work_out(state, window, state.pairs())
-    WindowView {
-      start: window.start,
-      end: window.end,
-      revision: state.revision_of(window),
-      pairs: links.map(link => lag_view(link, state.tuning.step_seconds)),
-      likely_sources: likely_sources(links, state.tuning.min_correlation),
-    }
-  })
+fn show_window(_: Staff<Text>, at: Time) -> WindowView {
+  state = database.state()
+  window = state.tuning.grid().window_of(at)
+  answer = answers.for_window(state, window)
+  WindowView {
+    start: window.start,
+    end: window.end,
+    revision: answer.revision,
+    pairs: answer.links.map(link => lag_view(link, state.tuning.step_seconds)),
+    likely_sources: likely_sources(answer.links, state.tuning.min_correlation),
+  }
 }

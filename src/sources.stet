@@ -1,10 +1,11 @@
 // Deciding which zones are likely sources of the damp, from one window's lags.
+import json { Json }
 import ./correlation { Correlation }
 import ./lags { Fit }
 import ./series { Pair }
 
 // Two neighbors, and their best fit in a window if they have one.
-pub data Link { pair: Pair, fit: Fit? }
+pub data Link is Json { pair: Pair, fit: Fit? }
 
 pub fn Link.leader(self) -> Str? {
   claim result == match @fit?.lag {
