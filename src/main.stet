@@ -8,6 +8,7 @@ import server/http
 import server/saved_state
 import server/saved_state_disk
 import ./access
+import ./events
 import ./neighbors
 import ./readings
 import ./reports
@@ -15,6 +16,7 @@ import ./state { database }
 import ./tuning_routes
 
 fn add_routes(edit router: http.Router<Text>) {
+  events.add_routes(edit router)
   neighbors.add_routes(edit router)
   readings.add_routes(edit router)
   reports.add_routes(edit router)

@@ -4,7 +4,9 @@ import tasks
 import time
 import server/access_test { Customer }
 import server/request_search
-import server/scenarios { Reply, TestClient, anonymous, as_user, checkpoint, kill, start }
+import server/scenarios {
+  OpenStream, Reply, TestClient, anonymous, as_user, checkpoint, kill, start,
+}
 
 with scenarios
 
@@ -344,6 +346,69 @@ test "whatever fails, the answer is the one for the readings that were saved" {
     is_saved = get_series("b", 3, 4).json_at("readings.0.humidity") == "90.00"
     expect is_saved or reply.end is not :status(200)
     expect first_lag() == if is_saved { -1 } else { 2 }
+  })
+}
+
+fn dashboard_after(revision: Str) -> OpenStream {
+  grower().with_header("last-event-id", revision).stream("/events")
+}
+
+test "a dashboard is told which window a late reading changed, and can then read the new answer" {
+  with_server(() => {
+    set_up_leader()
+    expect first_lag() == 2
+    dashboard = grower().stream("/events")
+    expect dashboard.next(2s).header("event") == "all"
+
+    _ = post_series("b", 0, spell_at(3))
+    event = dashboard.next(2s)
+    expect event.header("event") == "window"
+    for field in ["start", "end", "revision"] {
+      expect event.json_at(field) == window_at(0).json_at(field)
+    }
+
+    expect first_lag() == -1
+
+    _ = post_series("b", 0, spell_at(3))  // This changes nothing.
+    expect dashboard.read_for(5s).is_empty()
+
+    connect("b", "c")
+    expect dashboard.read_for(2s).map(each => each.header("event")) == ["all"]
+  })
+}
+
+test "a dashboard that reconnects hears once of each window that it missed, even after a crash" {
+  with_server(() => {
+    use_short_windows()
+    _ = post_series("a", -12, [50])
+    seen = window_at(-12).json_at("revision")
+    _ = post_series("a", 0, List.filled(12 * 250, 50))
+    kill()
+    start([])
+
+    starts = dashboard_after(seen).read_for(5s).map(event => event.text_at("start"))
+    expect starts == List.filled_by(250, i => "{minute(12 * i)}")
+  })
+}
+
+test "a dashboard is told to read everything if its last event is too old, or isn't known" {
+  with_server(() => {
+    set_up_leader()
+    events = dashboard_after(each("1", "999", "soon")).read_for(2s)
+    expect events.map(event => event.header("event")) == ["all"]
+    expect events[0].header("id") == window_at(0).json_at("revision")
+  })
+}
+
+test "when sensors post at once, a dashboard ends up with each window's last revision" {
+  with_server(() => {
+    use_short_windows()
+    dashboard = dashboard_after("1")
+    _ = simulate(only: [], () => tasks.map_index(4, i => post_series("z{i}", 12 * (i % 2), [50])))
+
+    events = dashboard.read_for(5s)
+    told = Map.of(events, event => (event.text_at("start"), event.int_at("revision")))
+    expect [0, 12].map(start => told["{minute(start)}"]) == revisions()
   })
 }
 

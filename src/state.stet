@@ -23,10 +23,16 @@ pub type State {
   // on.
   pub readonly setup_revision: Int = 0,
   // The revision of the last change to a window's readings, by the window's start.
-  window_revisions: store.Table<Moment, Int, store.OnDisk> = store.Table(),
+  window_revisions: store.Table<Moment, Int, store.OnDisk, RevisionIndexes> = store.Table(),
 }
 
 pub State is store.Tables
+
+data RevisionIndexes { revision: store.Index<Int> }
+
+RevisionIndexes is store.Indexes<Moment, Int> {
+  fn add_keys(edit self, _start: Moment, revision: Int) { @revision.add_unique(revision) }
+}
 
 pub const database = saved_state.Database<State>.new()
 
@@ -34,6 +40,15 @@ pub fn State.revision_of(self, window: Window) -> Int {
   claim result == max(@setup_revision, @window_revisions.row(window.start) else 0)
 
   max(@setup_revision, @window_revisions.get(window.start) else 0)
+}
+
+// The windows whose readings have changed since a revision, each with its own, lowest first.
+pub fn State.windows_revised_after(self, after: Int, limit: Int) -> List<(Window, Int)> {
+  require after >= @setup_revision  // An earlier window may have had another length.
+
+  length = Duration.from_seconds(@tuning.grid().window_seconds())
+  rows = @window_revisions.all_by(it => it.revision).after(after).limit(limit).to_list()
+  rows.map(((start, revision)) => (Window { start, end: start + length }, revision))
 }
 
 fn State.revise_every_window(edit self) {
