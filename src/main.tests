@@ -1,4 +1,5 @@
 // These tests run the real server on a simulated network, disk and clock.
+import csv
 import json { Json }
 import tasks
 import time
@@ -412,12 +413,50 @@ test "when sensors post at once, a dashboard ends up with each window's last rev
   })
 }
 
+fn export(first: Str, second: Str, from: Int, to: Int) -> Reply {
+  grower().get("/neighbors/{first}/{second}/lags.csv?from={minute(from)}&to={minute(to)}")
+}
+
+// The sheet's rows, without the quotes that the writer may put around any cell.
+fn rows_of(sheet: Reply) -> List<Text> { csv.rows(sheet.body, ',').map(row => row.join(",")) }
+
+test "a pair's lags are exported with a row for each window, in the order that the pair is named" {
+  with_server(() => {
+    set_up_leader()
+    sheet = export("a", "b", 5, 13)
+    expect sheet.header("content-type") == "text/csv; charset=utf-8"
+    expect sheet.header("content-disposition").contains("lags.a.b.csv")
+    expect sheet.body.starts_with("\u{feff}")  // Excel needs this mark.
+    expect rows_of(sheet) == [
+      "first,second,leader,start,end,lag_steps,lag_seconds,correlation",
+      "a,b,a,2027-01-01T00:00:00.000Z,2027-01-01T00:12:00.000Z,2,120,1.000000",
+      "a,b,,2027-01-01T00:12:00.000Z,2027-01-01T00:24:00.000Z,,,",
+    ]
+
+    expect rows_of(export("b", "a", 0, 12))[1]
+      == "b,a,a,2027-01-01T00:00:00.000Z,2027-01-01T00:12:00.000Z,-2,-120,1.000000"
+
+    _ = post_series("b", 0, spell_at(3))
+    expect rows_of(export("a", "b", 0, 12))[1].ends_with(",-1,-60,1.000000")
+  })
+}
+
+test "an export is refused for zones that aren't neighbors, or a bad range" {
+  with_server(() => {
+    set_up_leader()
+    expect export("a", "c", 0, 12).status() == 404
+    expect export("a", "b", 12, 0).text_at("error") == "bad_range"
+    expect export("a", "b", 0, 12 * 3_000 + 1).text_at("error") == "too_many_windows"
+  })
+}
+
 // Creates a pair of neighbors with readings. Every grower shares them.
 fn set_up_customer(name: Str) -> Customer {
   connect("{name}-a", "{name}-b")
   expect post_series("{name}-a", 0, [50, 60]).status() == 200
   expect get_series("{name}-a", 0, 2).status() == 200
   expect window_at(0).status() == 200
+  expect export("{name}-a", "{name}-b", 0, 2).status() == 200
   Customer {
     people: [grower(), sensor()],
     refused: [(sensor(), "GET PUT PATCH DELETE /* except /healthz")],

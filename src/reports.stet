@@ -1,18 +1,22 @@
 // The routes that report lags and likely sources.
+import csv
+import error
 import json { Json }
-import server/http { Staff }
+import server/http { Request, Response, Staff }
+import server/sheets
 import server/verbs { Verbs }
 import ./answers
 import ./correlation { Correlation }
-import ./series { Time }
+import ./series { Name, Pair, Time }
 import ./sources { likely_sources, Link }
 import ./state { database }
-import ./windows { StepSeconds }
+import ./windows { StepSeconds, Window }
 
 pub fn add_routes(edit router: http.Router<Text>) {
-  // Working out a large window can take seconds.
+  // Working out a large window, or many small ones, can take seconds.
   router.with(http.Options { slow: :finish }, group => {
     group.read("GET /windows/:at", show_window)
+    group.read("GET /neighbors/:first/:second/lags.csv", export_lags)
   })
 }
 
@@ -63,4 +67,59 @@ fn show_window(_: Staff<Text>, at: Time) -> WindowView {
     pairs: answer.links.map(link => lag_view(link, state.tuning.step_seconds)),
     likely_sources: likely_sources(answer.links, state.tuning.min_correlation),
   }
+}
+
+data Period is http.Query { from: Time, to: Time }
+
+const max_exported_windows = 3_000  // That's a year, with the default settings.
+
+// This doesn't use the kept answers, since filling one would work out every other pair too.
+fn export_lags(
+  _: Staff<Text>,
+  request: Request,
+  first: Name,
+  second: Name,
+  period: Period,
+) -> Response {
+  error.check(period.from <= period.to, "`from` can't be after `to`", code: "bad_range")
+  pair = Pair { first, second }
+  database.read(request, state => {
+    if not state.are_neighbors(pair) { fail error.not_found() }
+    windows = state.tuning.grid().windows_between(period.from, period.to, max_exported_windows)
+      else fail error.bad_request(
+        "an export can have at most 3,000 windows",
+        code: "too_many_windows",
+      )
+
+    var sheet = new_lag_table()
+    for window in windows {
+      for link in answers.work_out(state, window, [pair]) {
+        add_row(edit sheet, window, lag_view(link, state.tuning.step_seconds))
+      }
+    }
+
+    sheets.download("lags.{first}.{second}.csv", sheet)
+  })
+}
+
+fn new_lag_table() -> csv.Writer {
+  // The zones' columns come first, as words, or a spreadsheet would take the name 3-4 for a date.
+  var sheet = csv.Writer.for_people(',', [:words, :words, :words])
+  sheet.write_row([
+    "first", "second", "leader", "start", "end", "lag_steps", "lag_seconds", "correlation",
+  ])
+  sheet
+}
+
+fn add_row(edit sheet: csv.Writer, window: Window, lag: LagView) {
+  sheet.write_row([
+    lag.first,
+    lag.second,
+    lag.leader else "",
+    "{window.start}",
+    "{window.end}",
+    lag.lag_steps.map(steps => "{steps}") else "",
+    lag.lag_seconds.map(seconds => "{seconds}") else "",
+    lag.correlation.map(correlation => "{correlation}") else "",
+  ])
 }

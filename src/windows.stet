@@ -30,6 +30,20 @@ pub proof fn each_time_has_one_window(grid: Grid, at: Time, other: Time) {
   claim grid.window_of(other).contains(at) == (grid.window_of(other) == grid.window_of(at))
 }
 
+// The windows that have any time from `from` until just before `to`, or none if there are more than
+// `limit`.
+pub fn Grid.windows_between(self, from: Time, to: Time, limit: Size) -> List<Window>? {
+  var windows = List<Window>(), at = from
+  while at < to {
+    if windows.size == limit { return none }
+    window = @window_of(at)
+    windows.push(window)
+    at = Time.of(window.end) else break  // It's past the last time that there is, and so past `to`.
+  }
+
+  windows
+}
+
 // One zone's humidity at each step of a window, in hundredths of a percent. It's none for a step
 // that has no reading.
 pub type Sample = Int where 0 <= it <= 10_000

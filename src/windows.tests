@@ -30,3 +30,18 @@ test "a step's sample is the mean of its readings, and a step with none has no s
   sampler.add(at("2027-01-07T09:00:00Z"), 50)
   expect sampler.samples() == [5_550, 0, none, none, none, 10_000]
 }
+
+fn starts_between(from: Str, to: Str, limit: Size = 2) -> List<Moment>? {
+  hourly.windows_between(at(from), at(to), limit)
+    .map(windows => windows.map(window => window.start))
+}
+
+test "a range has each window that it touches, up to a limit" {
+  (nine, ten) = (at("2027-01-07T09:00:00Z"), at("2027-01-07T10:00:00Z"))
+  expect starts_between("2027-01-07T09:59:00Z", "2027-01-07T10:01:00Z") == [nine, ten]
+  expect starts_between("2027-01-07T09:00:00Z", "2027-01-07T11:00:00Z") == [nine, ten]
+  expect starts_between("2027-01-07T09:00:00Z", "2027-01-07T11:00:01Z") is none
+  expect starts_between("2027-01-07T09:30:00Z", "2027-01-07T09:30:00Z") == []
+  expect starts_between("9998-12-31T23:00:00Z", "9998-12-31T23:59:59Z")
+    == [at("9998-12-31T23:00:00Z")]
+}
