@@ -1,0 +1,48 @@
+"""Runs the built server for a script, which is given its path in PROGRAM and a port in PORT."""
+import datetime
+import http.client
+import json
+import os
+import subprocess
+
+TOKEN = "a-grower-token-for-tests"
+
+
+def timestamp(seconds):
+    return (datetime.datetime(1970, 1, 1) + datetime.timedelta(seconds=seconds)).isoformat() + "Z"
+
+
+class Server:
+    def __enter__(self):
+        self.start()
+        return self
+
+    def __exit__(self, *_):
+        self.process.terminate()
+        assert self.process.wait(60) == 0, "the server didn't stop cleanly"
+
+    def start(self):
+        tokens = {"GROWER_TOKENS": f"ann:{TOKEN}", "SENSOR_TOKENS": "probe:a-sensor-token-for-tests"}
+        self.process = subprocess.Popen(
+            [os.environ["PROGRAM"]], env=os.environ | tokens, stdout=subprocess.PIPE
+        )
+        assert self.process.stdout.readline(), "the server didn't start"
+
+    def kill_and_restart(self):
+        self.process.kill()
+        self.process.wait()
+        self.start()
+
+    def call(self, method, path, body=None):
+        """Returns the reply's body, and fails unless its status is a 2xx."""
+        connection = http.client.HTTPConnection("127.0.0.1", int(os.environ["PORT"]), timeout=120)
+        headers = {"authorization": f"Bearer {TOKEN}", "content-type": "application/json"}
+        connection.request(method, path, None if body is None else json.dumps(body), headers)
+        reply = connection.getresponse()
+        content = reply.read()
+        connection.close()
+        assert 200 <= reply.status < 300, (method, path, reply.status, content)
+        return content
+
+    def json(self, method, path, body=None):
+        return json.loads(self.call(method, path, body))
