@@ -29,7 +29,12 @@ fn main() {
   host = settings.host("HOST") else "127.0.0.1"
   port = settings.port("PORT") else 8080
   tokens = access.read_tokens()
-  http_config = http.Config { max_body: 65_536, staff_role: access.grower_role }
+  http_config = http.Config {
+    max_body: 65_536,
+    // The largest export takes about 15 s, and this leaves room for a slow machine.
+    time_limit: 2m,
+    staff_role: access.grower_role,
+  }
 
   // Check the settings first, since opening the data may upgrade it, and that can't be undone.
   http_config.validate(host)

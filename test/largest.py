@@ -1,0 +1,63 @@
+#!/usr/bin/env python3
+"""Sends the built server the largest batch, the largest window and a year's export."""
+import itertools
+import random
+from concurrent.futures import ThreadPoolExecutor
+
+from support.server import Server, timestamp
+
+LARGEST_BATCH = 5_000
+
+
+def post_minutes(server, zone, values):
+    for at in range(0, len(values), LARGEST_BATCH):
+        readings = [
+            {"at": timestamp(60 * minute), "humidity": value}
+            for minute, value in enumerate(values[at:at + LARGEST_BATCH], at)
+        ]
+        batch = {"sensor": "s" * 64, "readings": readings}
+        assert server.json("POST", f"/zones/{zone}/readings", batch)["changed"] == len(readings)
+
+
+def noise(count):
+    return [random.uniform(0, 100) for _ in range(count)]
+
+
+def check_export(server, window_steps, lag):
+    """Exports 3,000 full windows, in which one zone follows the other by `lag` steps."""
+    minutes = 3_000 * window_steps
+    damp = noise(minutes + lag)
+    post_minutes(server, "ahead", damp[lag:])
+    post_minutes(server, "behind", damp[:minutes])
+    server.call("PUT", "/neighbors/ahead/behind")
+    period = f"from={timestamp(0)}&to={timestamp(60 * minutes)}"
+    rows = server.call("GET", f"/neighbors/ahead/behind/lags.csv?{period}").splitlines()[1:]
+    assert len(rows) == 3_000
+    assert all(row.endswith(f",{lag},{60 * lag},1.000000".encode()) for row in rows)
+    server.call("DELETE", "/neighbors/ahead/behind")
+
+
+def check_window(server):
+    """Has 1,000 pairs in the longest window, with each zone eight steps behind the one before."""
+    server.json("PATCH", "/settings", {"window_steps": 1_440, "max_lag_steps": 360})
+    zones = [f"{i:064}" for i in range(46)]
+    damp = noise(1_440 + 360)
+    for i, zone in enumerate(zones):
+        post_minutes(server, zone, damp[360 - 8 * i:][:1_440])
+    for first, second in itertools.islice(itertools.combinations(zones, 2), 1_000):
+        server.call("PUT", f"/neighbors/{first}/{second}")
+
+    # Every open dashboard asks at once when a window changes.
+    with ThreadPoolExecutor(20) as pool:
+        answers = list(pool.map(lambda _: server.json("GET", f"/windows/{timestamp(0)}"), range(20)))
+    for answer in answers:
+        assert len(answer["pairs"]) == 1_000 and answer["likely_sources"] == [zones[0]]
+        for pair in answer["pairs"]:
+            assert pair["lag_steps"] == 8 * (int(pair["second"]) - int(pair["first"])), pair
+
+
+if __name__ == "__main__":
+    random.seed(1)
+    with Server() as server:
+        check_export(server, window_steps=180, lag=30)
+        check_window(server)
