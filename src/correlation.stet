@@ -34,6 +34,7 @@ pub fn pearson(points: [Point]) -> Correlation? {
   require points.size <= max_window_steps
 
   claim never panics
+  claim terminates
   claim (result is none) == (x_variance(points) == 0 or y_variance(points) == 0)
   claim if result is some(r) {
     is_ratio(r.units, covariance(points), x_variance(points) * y_variance(points))

@@ -46,6 +46,7 @@ type Lag = Int where -max_window_steps <= it <= max_window_steps
 // Returns none if too few samples line up at this lag, or either zone's are flat.
 pub fn Search.correlation_at(self, first: Samples, second: Samples, lag: Lag) -> Correlation? {
   claim never panics
+  claim terminates
   spec lined = lined_up(first, second, lag, first.size)
   claim result == if lined.size < @min_overlap { none } else { pearson(lined) }
 
