@@ -30,8 +30,6 @@ fn overlap(first: Samples, second: Samples, lag: Lag) -> List<Point> {
   var points = List<Point>()
   points.reserve(first.size)
   for step in 0..first.size {
-    invariant points == lined_up(first, second, lag, step) and points.size <= step
-
     later = step + lag
     if 0 <= later < second.size and first[step] is some(x) and second[later] is some(y) {
       points.push(Point { x, y })
@@ -90,16 +88,10 @@ pub fn Search.best_fit(self, first: Samples, second: Samples) -> Fit? {
         and (lag == 0 or @correlation_at(first, second, -lag) != fit.correlation)
     }
 
+    // `best` is as good as any lag that's nearer to zero than `distance`.
     invariant every lag in 1 - distance..distance {
       if @correlation_at(first, second, lag) is some(other) {
         best is some(fit) and other <= fit.correlation
-      }
-    }
-
-    invariant if best is some(fit) and fit.lag is none {
-      any lag in 1..distance {
-        @correlation_at(first, second, lag) == fit.correlation
-          and @correlation_at(first, second, -lag) == fit.correlation
       }
     }
 

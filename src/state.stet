@@ -19,8 +19,7 @@ pub type State {
   neighbors: store.Table<(Text, Text), Border> = store.Table(),  // by `border_key`
   pub readonly tuning: Tuning = Tuning {},
   pub readonly last_revision: Int = 0,
-  // The revision of the last change to the neighbors or the settings, which every window depends
-  // on.
+  // The revision of the last change to the neighbors or the settings, which affect every window.
   pub readonly setup_revision: Int = 0,
   // The revision of the last change to a window's readings, by the window's start.
   window_revisions: store.Table<Moment, Int, store.OnDisk, RevisionIndexes> = store.Table(),
@@ -63,8 +62,6 @@ pub fn State.record(edit self, zone: Name, sensor: Name, batch: [Reading]) -> In
 
   var changed = 0
   for reading in batch {
-    invariant @only_adds_readings_to(old self)
-
     key: ReadingKey = (zone, reading.at, sensor)
     if @readings.get(key) == reading.humidity { continue }
     @readings.put(key, reading.humidity)

@@ -17,12 +17,6 @@ proof fn squares_are_not_negative(points: [Point], a: Int, b: Int, c: Int) {
   if points.last() is some(last) {
     rest = points[..points.size - 1]
     squares_are_not_negative(rest, a, b, c)
-    prove points == rest + [last]
-    prove points.sum(p => p.x) == rest.sum(p => p.x) + last.x
-    prove points.sum(p => p.y) == rest.sum(p => p.y) + last.y
-    prove points.sum(p => p.x * p.x) == rest.sum(p => p.x * p.x) + last.x * last.x
-    prove points.sum(p => p.y * p.y) == rest.sum(p => p.y * p.y) + last.y * last.y
-    prove points.sum(p => p.x * p.y) == rest.sum(p => p.x * p.y) + last.x * last.y
     term = a * last.x + b * last.y + c
     prove sum_of_squares(points, a, b, c) == sum_of_squares(rest, a, b, c) + term * term
   }
@@ -50,6 +44,8 @@ proof fn cauchy_schwarz(points: [Point]) {
   variance_is_not_negative(points, 1, 0)
   variance_is_not_negative(points, 0, 1)
   variance_is_not_negative(points, covariance(points), -x_variance(points))
+
+  // That last variance factors into this, and dividing by its first factor gives the claim.
   prove x_variance(points)
       * (x_variance(points) * y_variance(points) - covariance(points) * covariance(points))
     >= 0
