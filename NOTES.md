@@ -23,3 +23,24 @@
 6. A zone is marked as a likely source only if it leads a neighbor, and no neighbor leads it.
 7. An accepted reading is never lost, and the order in which readings arrive doesn't change an
    answer, unless one corrects another.
+
+## Other rules
+- A zone's or a sensor's name is 1 to 64 of a-z, 0-9, - and _. A zone needn't be created first, and a
+  path with any other name gets 404. A batch that names no sensor is from `main`.
+- A reading's time may be anywhere in the years 1 to 9998, however late it is, or in the future.
+- Humidity is rounded to two places. A reading with the same zone, sensor and time replaces the last
+  one, and if its value is the same too, the window's answer is kept and no event is sent.
+- Windows follow one another from the start of 1970 in UTC, and ignore local time.
+- A zone's sample for a step is the mean of all of its sensors' readings in that step. A step with
+  none is left out, and isn't filled in.
+- A window's answer uses only its own readings, so a longer lag has fewer samples to line up.
+- A pair's lag and correlation are null if no lag has enough samples that vary in both zones.
+- Correlations are compared as they're reported, at six places.
+- In rule 6, only a correlation of at least `min_correlation` counts as leading. A weaker pair still
+  shows its lag and its `leader`.
+- A window lists each pair with its zones in the order of their names, so bay-10 is before bay-2. An
+  export has them in the order of its path.
+- A window that hasn't ended has an answer too, from its readings so far.
+- A request that's already running when a reading is accepted may get the answer from before it.
+- An event means that a window's answer may have changed. It's sent without working that out, and
+  several changes to one window may be sent as one. A new stream starts with `all`.

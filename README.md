@@ -1,3 +1,87 @@
 # Zone lag correlation service
 
-Stores the humidity in each zone of a greenhouse, to find where the damp starts (SPEC.md).
+An HTTP service that finds where the damp in a greenhouse starts. Sensors post each zone's humidity,
+late and in any order. For each pair of neighboring zones and each time window, it reports the lag
+at which their series correlate best, and it marks the zones that lead as likely sources.
+NOTES.md has the choices that SPEC.md left open.
+
+## Running it
+
+    stet build
+    export GROWER=$(openssl rand -hex 16) SENSOR=$(openssl rand -hex 16)
+    GROWER_TOKENS=ann:$GROWER SENSOR_TOKENS=probes:$SENSOR tmp/main &
+
+Each of those two settings is a list of `name:token`, with commas between. `HOST` (127.0.0.1) and
+`PORT` (8080) say where it listens, `HOSTS` lists the names that it answers to, and `DATA` (data) is
+its folder. Here, bay 2 turns damp a minute after bay 1:
+
+    grower() { curl -s "127.0.0.1:8080$@" -H "Authorization: Bearer $GROWER"; }
+    sensor() { curl -s "127.0.0.1:8080$@" -H "Authorization: Bearer $SENSOR"; }
+
+    grower /settings -X PATCH --json '{"window_steps": 10, "max_lag_steps": 2, "min_overlap_steps": 4}'
+    grower /neighbors/bay-1/bay-2 -X PUT
+    sensor /zones/bay-1/readings --json '{"readings": [
+      {"at": "2027-01-07T09:00:00Z", "humidity": 60}, {"at": "2027-01-07T09:01:00Z", "humidity": 85},
+      {"at": "2027-01-07T09:02:00Z", "humidity": 75}, {"at": "2027-01-07T09:03:00Z", "humidity": 62}]}'
+    sensor /zones/bay-2/readings --json '{"readings": [
+      {"at": "2027-01-07T09:04:00Z", "humidity": 61}, {"at": "2027-01-07T09:01:00Z", "humidity": 58},
+      {"at": "2027-01-07T09:02:00Z", "humidity": 80}, {"at": "2027-01-07T09:03:00Z", "humidity": 73}]}'
+    grower /windows/2027-01-07T09:05:00Z
+    grower '/neighbors/bay-1/bay-2/lags.csv?from=2027-01-07T09:00:00Z&to=2027-01-07T09:30:00Z'
+
+The window's answer is:
+
+    {"start":"2027-01-07T09:00:00.000Z","end":"2027-01-07T09:10:00.000Z","revision":10,
+     "pairs":[{"first":"bay-1","second":"bay-2","lag_steps":1,"lag_seconds":60,
+               "correlation":0.996135,"leader":"bay-1"}],
+     "likely_sources":["bay-1"]}
+
+## Routes
+A sensor's token can only use the first, and `GET /healthz` needs none. Times are in RFC 3339, and a
+range includes `from` but not `to`. An error is `{"error": code, "message": text}`.
+
+| Route | What it does |
+|-|-|
+| `POST /zones/:zone/readings` | Saves up to 5,000 `readings` of 0 to 100%, all or none. Add `"sensor": name` if the zone has several. It replies with how many were `accepted`, and how many `changed` anything |
+| `GET /zones/:zone/readings?from&to` | Lists the series by time, `limit` readings a page (1,000, at most 5,000). Pass `next` back as `cursor` |
+| `PUT`, `DELETE /neighbors/:first/:second` | Makes two zones neighbors, or ends that. There can be 1,000 pairs |
+| `GET /neighbors` | Lists the pairs |
+| `GET /windows/:time` | The lags and likely sources of the window that has this time |
+| `GET /neighbors/:first/:second/lags.csv?from&to` | A pair's lag table, with a row for each window that the range touches, up to 3,000 |
+| `GET /events` | Server-sent events. `window` has the `start`, `end` and `revision` of a window to read again, and `all` means that any may have changed. Send `Last-Event-ID` to resume |
+| `GET`, `PATCH /settings` | Shows or changes the settings below. A change applies to past windows too |
+
+| Setting | Default | Range | Meaning |
+|-|-|-|-|
+| `step_seconds` | 60 | 1 to 3,600 | One sample step. It shouldn't be shorter than the time between a zone's readings |
+| `window_steps` | 180 | 3 to 1,440 | A window's length. It's at least the next two added together |
+| `max_lag_steps` | 30 | 0 to 360 | The limit on a lag, in either direction |
+| `min_overlap_steps` | 30 | 3 to 1,440 | How many samples have to line up for a lag to count |
+| `min_correlation` | 0.7 | above 0, up to 1 | How strong a correlation has to be to count toward a source |
+
+With the largest settings and a reading a minute, a window of 1,000 pairs took 4 s to work out and
+1 ms to serve again, and an export of 3,000 windows took 16 s. More readings take longer, and a
+request is stopped after two minutes.
+
+## What's proved, and what's only tested
+Proved for every input, trusting the library's store:
+- A time's window starts at or before it and ends after it, and no other window has that time.
+- Given two zones' samples, the lag that's found is within the limit, and no lag within the limit
+  correlates better.
+- A positive lag compares the first zone with the second zone later on, and names the first as the
+  leader. No lag is given if it fits as well the other way around.
+- A correlation is Pearson's, cut to six places, and is between -1 and 1 with no clamping.
+- Given a window's lags, a zone is a likely source exactly if it correlates strongly with some
+  neighbor, and leads every neighbor that it does.
+- No route can save a reading without giving its window a new revision, change the map or the
+  settings without giving every window one, or remove a reading.
+
+Only tested:
+- That no earlier answer is served after a late reading. The new revision is proved, but keeping and
+  finding answers by revision is tested, with races, crashes and disk faults.
+- That an accepted reading is saved, finding a window's readings, averaging them into samples, and
+  passing those and the settings to the proved functions. A script compares the built server's
+  answers and exports with a plain version in Python.
+- That the lag nearest to zero wins a tie, the events, the CSV, and who may use each route.
+
+The ranges of inputs and the limit on pairs are checked at run time.
