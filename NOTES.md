@@ -42,5 +42,6 @@
   export has them in the order of its path.
 - A window that hasn't ended has an answer too, from its readings so far.
 - A request that's already running when a reading is accepted may get the answer from before it.
-- An event means that a window's answer may have changed. It's sent without working that out, and
-  several changes to one window may be sent as one. A new stream starts with `all`.
+- An event means that some window's answer may have changed. It's sent without working that out, and
+  several changes may share one. `/changes` says `all` after a change to the map or the settings, and
+  if `after` is missing or hasn't been reached.

@@ -48,7 +48,8 @@ range includes `from` but not `to`. An error is `{"error": code, "message": text
 | `GET /neighbors` | Lists the pairs |
 | `GET /windows/:time` | The lags and likely sources of the window that has this time |
 | `GET /neighbors/:first/:second/lags.csv?from&to` | A pair's lag table, with a row for each window that the range touches, up to 3,000 |
-| `GET /events` | Server-sent events. `window` has the `start`, `end` and `revision` of a window to read again, and `all` means that any may have changed. Send `Last-Event-ID` to resume |
+| `GET /events` | Sends a server-sent event named `changed` at once, and again whenever an answer may have changed |
+| `GET /changes?after` | What to ask at each event. It lists up to 100 `windows` that changed after that revision, or says that `all` may have. Pass its `revision` as the next `after`, at once if there's `more` |
 | `GET`, `PATCH /settings` | Shows or changes the settings below. A change applies to past windows too |
 
 | Setting | Default | Range | Meaning |

@@ -1,53 +1,43 @@
-// Tells open dashboards which windows to read again. Each event's id is a revision, so a dashboard
-// that reconnects with the last one that it saw misses nothing.
+// Tells open dashboards which windows to read again. An event only says that something changed, and
+// the dashboard then asks what has since the last revision it saw, so a lost event loses nothing.
 import json { Json }
-import sse
 import server/http { Request, Staff }
-import server/rules
 import server/updates
 import server/verbs { Verbs }
 import ./state { database, State }
 
-pub fn add_routes(edit router: http.Router<Text>) { router.stream("GET /events", watch) }
-
-fn watch(caller: Staff<Text>, edit out: http.Stream, request: Request) {
-  updates.stream(
-    request,
-    rules.staff(caller),
-    updates.Options {},
-    edit out,
-    request.header("last-event-id")?.to_int(),
-    () => (database.state(), database.members()),
-    next_events,
-  )
+pub fn add_routes(edit router: http.Router<Text>) {
+  router.stream("GET /events", watch)
+  router.read("GET /changes", list_changes)
 }
 
+fn watch(caller: Staff<Text>, edit out: http.Stream, request: Request) {
+  updates.notify_on_change(request, caller.id, edit out, () => some(database.state().last_revision))
+}
+
+data Seen is http.Query { after: Int? }
+
 data WindowChanged is Json { start: Moment, end: Moment, revision: Int }
-data AllChanged is Json { revision: Int }
 
-const batch_size = 100
+// `revision` is the one to ask after next, and `all` means that any window may have changed.
+data Changes is Json { revision: Int, all: Bool, windows: List<WindowChanged>, more: Bool }
 
-// `seen` is the last revision that the dashboard was told of.
-fn next_events(state: State, edit seen: Int?, edit events: List<sse.Event>) -> updates.Next {
+const page_size = 100
+
+fn list_changes(_: Staff<Text>, request: Request, seen: Seen) -> Changes {
+  database.read(request, state => changes_after(state, seen.after))
+}
+
+fn changes_after(state: State, seen: Int?) -> Changes {
   // A revision that hasn't been reached yet is from other data, as after a restore from a backup.
   if seen is some(after) and state.setup_revision <= after <= state.last_revision {
-    revised = state.windows_revised_after(after, batch_size)
-    for (window, revision) in revised {
-      changed = WindowChanged { start: window.start, end: window.end, revision }
-      events.push(sse.Event { name: "window", id: "{revision}", data: json.encode(changed) })
-      seen = revision
-    }
+    windows = state.windows_revised_after(after, page_size).map(((window, revision)) => {
+      WindowChanged { start: window.start, end: window.end, revision }
+    })
 
-    return if revised.size == batch_size { :more } else { :wait }
+    revision = windows.last()?.revision else state.last_revision
+    return Changes { revision, all: false, windows, more: revision < state.last_revision }
   }
 
-  revision = state.last_revision
-  events.push(sse.Event {
-    name: "all",
-    id: "{revision}",
-    data: json.encode(AllChanged { revision }),
-  })
-
-  seen = revision
-  :wait
+  Changes { revision: state.last_revision, all: true, windows: [], more: false }
 }

@@ -5,9 +5,7 @@ import tasks
 import time
 import server/access_test { Customer }
 import server/request_search
-import server/scenarios {
-  OpenStream, Reply, TestClient, anonymous, as_user, checkpoint, kill, start,
-}
+import server/scenarios { Reply, TestClient, anonymous, as_user, checkpoint, kill, start }
 
 with scenarios
 
@@ -350,8 +348,10 @@ test "whatever fails, the answer is the one for the readings that were saved" {
   })
 }
 
-fn dashboard_after(revision: Str) -> OpenStream {
-  grower().with_header("last-event-id", revision).stream("/events")
+fn changes_after(revision: Str) -> Reply { grower().get("/changes?after={revision}") }
+
+fn starts_in(changes: Reply) -> List<Text> {
+  List.filled_by(changes.int_at("windows.size"), i => changes.text_at("windows.{i}.start"))
 }
 
 test "a dashboard is told which window a late reading changed, and can then read the new answer" {
@@ -359,22 +359,26 @@ test "a dashboard is told which window a late reading changed, and can then read
     set_up_leader()
     expect first_lag() == 2
     dashboard = grower().stream("/events")
-    expect dashboard.next(2s).header("event") == "all"
+    expect dashboard.next(2s).header("event") == "changed"
+    seen = grower().get("/changes").json_at("revision")
 
     _ = post_series("b", 0, spell_at(3))
-    event = dashboard.next(2s)
-    expect event.header("event") == "window"
+    expect dashboard.next(2s).header("event") == "changed"
+    changes = changes_after(seen)
+    expect changes.json_at("all") == "false" and changes.int_at("windows.size") == 1
     for field in ["start", "end", "revision"] {
-      expect event.json_at(field) == window_at(0).json_at(field)
+      expect changes.json_at("windows.0.{field}") == window_at(0).json_at(field)
     }
 
     expect first_lag() == -1
 
     _ = post_series("b", 0, spell_at(3))  // This changes nothing.
     expect dashboard.read_for(5s).is_empty()
+    expect starts_in(changes_after(changes.json_at("revision"))) == []
 
     connect("b", "c")
-    expect dashboard.read_for(2s).map(each => each.header("event")) == ["all"]
+    expect dashboard.read_for(2s).map(event => event.header("event")) == ["changed"]
+    expect changes_after(changes.json_at("revision")).json_at("all") == "true"
   })
 }
 
@@ -382,33 +386,52 @@ test "a dashboard that reconnects hears once of each window that it missed, even
   with_server(() => {
     use_short_windows()
     _ = post_series("a", -12, [50])
-    seen = window_at(-12).json_at("revision")
+    var seen = window_at(-12).json_at("revision"), starts = List<Text>()
     _ = post_series("a", 0, List.filled(12 * 250, 50))
     kill()
     start([])
 
-    starts = dashboard_after(seen).read_for(5s).map(event => event.text_at("start"))
+    for more in ["true", "true", "false"] {
+      changes = changes_after(seen)
+      expect changes.json_at("more") == more
+      starts.append(starts_in(changes))
+      seen = changes.json_at("revision")
+    }
+
     expect starts == List.filled_by(250, i => "{minute(12 * i)}")
   })
 }
 
-test "a dashboard is told to read everything if its last event is too old, or isn't known" {
+test "a dashboard is told to read everything if its revision is too old, unknown or missing" {
   with_server(() => {
     set_up_leader()
-    events = dashboard_after(each("1", "999", "soon")).read_for(2s)
-    expect events.map(event => event.header("event")) == ["all"]
-    expect events[0].header("id") == window_at(0).json_at("revision")
+    changes = changes_after(each("1", "999", ""))
+    expect changes.json_at("all") == "true"
+    expect changes.json_at("revision") == window_at(0).json_at("revision")
+    expect changes_after("soon").status() == 400
   })
 }
 
 test "when sensors post at once, a dashboard ends up with each window's last revision" {
   with_server(() => {
     use_short_windows()
-    dashboard = dashboard_after("1")
-    _ = simulate(only: [], () => tasks.map_index(4, i => post_series("z{i}", 12 * (i % 2), [50])))
+    dashboard = grower().stream("/events")
+    var told = Map<Text, Int>(), seen = "1"
+    _ = simulate(
+      only: [],
+      () => tasks.all(
+        () => while dashboard.next(3s).end is not :gave_up {
+          changes = changes_after(seen)
+          for i, start in starts_in(changes) {
+            told[start] = changes.int_at("windows.{i}.revision")
+          }
 
-    events = dashboard.read_for(5s)
-    told = Map.of(events, event => (event.text_at("start"), event.int_at("revision")))
+          seen = changes.json_at("revision")
+        },
+        () => tasks.map_index(4, i => post_series("z{i}", 12 * (i % 2), [50])),
+      ),
+    )
+
     expect [0, 12].map(start => told["{minute(start)}"]) == revisions()
   })
 }
