@@ -72,11 +72,21 @@ pub fn Search.best_fit(self, first: Samples, second: Samples) -> Fit? {
     @correlation_at(first, second, -lag) != fit.correlation
   }
 
-  // The lag is only left out for such a tie.
+  // No lag that's nearer to zero does as well.
+  claim if result is some(fit) and fit.lag is some(lag) {
+    every nearer in 1 - lag.abs()..lag.abs() {
+      @correlation_at(first, second, nearer) != fit.correlation
+    }
+  }
+
+  // The lag is only left out if the nearest that fits best does so in both directions.
   claim if result is some(fit) and fit.lag is none {
     any lag in 1..=@max_lag {
       @correlation_at(first, second, lag) == fit.correlation
         and @correlation_at(first, second, -lag) == fit.correlation
+        and (every nearer in 1 - lag..lag {
+          @correlation_at(first, second, nearer) != fit.correlation
+        })
     }
   }
 
@@ -86,6 +96,19 @@ pub fn Search.best_fit(self, first: Samples, second: Samples) -> Fit? {
       -distance < lag < distance
         and @correlation_at(first, second, lag) == fit.correlation
         and (lag == 0 or @correlation_at(first, second, -lag) != fit.correlation)
+        and (every nearer in 1 - lag.abs()..lag.abs() {
+          @correlation_at(first, second, nearer) != fit.correlation
+        })
+    }
+
+    invariant if best is some(fit) and fit.lag is none {
+      any lag in 1..distance {
+        @correlation_at(first, second, lag) == fit.correlation
+          and @correlation_at(first, second, -lag) == fit.correlation
+          and (every nearer in 1 - lag..lag {
+            @correlation_at(first, second, nearer) != fit.correlation
+          })
+      }
     }
 
     // `best` is as good as any lag that's nearer to zero than `distance`.

@@ -40,6 +40,15 @@ test "neither of two zones that take turns is said to lead" {
     == Fit { lag: none, correlation: 1 }
 }
 
+test "of two lags that fit perfectly in opposite directions, the nearer wins" {
+  // These repeat every three steps, so a lag of 1 fits as well as one of -2.
+  first: Samples = [1, 5, 9, 1, 5, 9, 1, 5, 9]
+  second: Samples = [9, 1, 5, 9, 1, 5, 9, 1, 5]
+  expect search.correlation_at(first, second, -2) == 1
+  expect search.best_fit(first, second) == Fit { lag: 1, correlation: 1 }
+  expect search.best_fit(second, first) == Fit { lag: -1, correlation: 1 }
+}
+
 test "opposite series get a negative correlation, when nothing better is in reach" {
   expect search.best_fit([1, 2, 3, 4], [8, 6, 4, 2]) == Fit { lag: 0, correlation: -1 }
 }
