@@ -30,11 +30,51 @@ pub proof fn each_time_has_one_window(grid: Grid, at: Time, other: Time) {
   claim grid.window_of(other).contains(at) == (grid.window_of(other) == grid.window_of(at))
 }
 
+spec fn Grid.window_micros(self) -> Int { @step_seconds * @window_steps * 1_000_000 }
+
+// Whether these are the windows that a range touches, each once and in order.
+pub spec fn Grid.are_windows_between(self, windows: [Window], from: Time, to: Time) -> Bool {
+  (every time: Time {
+    if from <= time < to { windows.has(@window_of(time)) }
+  })
+    and (every window in windows {
+      Time.of(max(from, window.start)) is some(time) and time < to and window == @window_of(time)
+    })
+    and (every i in 1..windows.size { windows[i - 1].end == windows[i].start })
+}
+
 // The windows that have any time from `from` until just before `to`, or none if there are more than
 // `limit`.
 pub fn Grid.windows_between(self, from: Time, to: Time, limit: Size) -> List<Window>? {
+  claim if result is some(windows) {
+    @are_windows_between(windows, from, to) and windows.size <= limit
+  }
+
+  // A range is only refused if it goes on past the end of the last window that's allowed.
+  claim (result is none)
+    == (from < to and to.micros() > @window_of(from).start.micros() + limit * @window_micros())
+
   var windows = List<Window>(), at = from
   while at < to {
+    invariant windows.size <= limit
+    invariant if windows.is_empty() {
+      at == from
+    } else {
+      from < to and from < at and at == windows[windows.size - 1].end and at == @window_of(at).start
+    }
+
+    invariant @window_of(at).start.micros()
+      == @window_of(from).start.micros() + windows.size * @window_micros()
+    invariant every time: Time {
+      if from <= time < at { windows.has(@window_of(time)) }
+    }
+
+    invariant every window in windows {
+      Time.of(max(from, window.start)) is some(time) and time < to and window == @window_of(time)
+    }
+
+    invariant every i in 1..windows.size { windows[i - 1].end == windows[i].start }
+
     if windows.size == limit { return none }
     window = @window_of(at)
     windows.push(window)

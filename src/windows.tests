@@ -45,3 +45,9 @@ test "a range has each window that it touches, up to a limit" {
   expect starts_between("9998-12-31T23:00:00Z", "9998-12-31T23:59:59Z")
     == [at("9998-12-31T23:00:00Z")]
 }
+
+test "the longest range that's allowed has just as many windows as the limit" {
+  from = at("1969-12-31T22:59:59.999999Z")
+  expect hourly.windows_between(from, at("1970-01-01T01:00:00Z"), 3)?.size == 3
+  expect hourly.windows_between(from, at("1970-01-01T01:00:00.000001Z"), 3) is none
+}
