@@ -4,7 +4,7 @@ import json { Json }
 import server/http { Request, Response, SignedIn, Staff }
 import server/verbs { Verbs }
 import ./series { Humidity, Name, Percent, Reading, Time }
-import ./state { database }
+import ./state { database, State }
 
 pub fn add_routes(edit router: http.Router<Text>) {
   // A sensor may not wait for the reply, so its readings are saved even if it has hung up.
@@ -31,6 +31,18 @@ data Batch is Json { sensor: Name = "main", readings: NewReadings }
 data Receipt is Json { accepted: Int, changed: Int }
 
 fn add(caller: SignedIn<Text>, request: Request, zone: Name, batch: Batch) -> Response {
+  // What's recorded is what was sent, and there's no receipt without it.
+  claim before State.record(_, saved_zone, sensor, saved) {
+    saved_zone == zone
+      and sensor == batch.sensor
+      and saved.size == batch.readings.size
+      and every i, sent in batch.readings {
+        saved[i].at == sent.at and saved[i].humidity == to_humidity(sent.humidity)
+      }
+  }
+
+  claim before http.json_of(_, _) { State.record returned _ }
+
   readings = batch.readings.map(new => Reading { at: new.at, humidity: to_humidity(new.humidity) })
   database.write(request, caller, (state, _) => {
     changed = state.record(zone, batch.sensor, readings)
@@ -39,6 +51,14 @@ fn add(caller: SignedIn<Text>, request: Request, zone: Name, batch: Batch) -> Re
 }
 
 expect to_humidity(71.300003) == 71.3 and to_humidity(99.999) == 100 and to_humidity(0.0) == 0
+
+test "a humidity is rounded to the nearest hundredth" {
+  for hundredths in 1..10_000 {
+    for drift in [-0.49, 0.0, 0.49] {
+      expect to_humidity((F64(hundredths) + drift) / 100.0).units == hundredths
+    }
+  }
+}
 
 type PageSize = Int where 1 <= it <= 5_000
 data Wanted is http.Query { from: Time, to: Time, cursor: Text = "", limit: PageSize = 1_000 }

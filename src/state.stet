@@ -2,6 +2,8 @@
 //
 // Each window has a revision, which is how a kept answer is known to be out of date. Whatever could
 // change a window's answer gives it a revision that's higher than any before, in the same change.
+part proofs/arrivals
+
 import server/saved_state { Tx }
 import server/store
 import ./series { Humidity, Name, Pair, Reading, Time }
@@ -59,9 +61,22 @@ fn State.revise_every_window(edit self) {
 // changed anything, which is none of them when a sensor sends a batch again.
 pub fn State.record(edit self, zone: Name, sensor: Name, batch: [Reading]) -> Int {
   claim @only_adds_readings_to(old self)
+  claim @has_received(arrivals_of(zone, sensor, batch), old self)
+
+  // A reading is there afterward, just as it was sent, unless a later one in the batch corrects it.
+  claim every i, reading in batch {
+    @readings.row((zone, reading.at, sensor)) == reading.humidity
+      or any later in i + 1..batch.size { batch[later].at == reading.at }
+  }
 
   var changed = 0
-  for reading in batch {
+  for done, reading in batch {
+    invariant @has_received(arrivals_of(zone, sensor, batch[..done]), old self)
+    invariant every i in 0..done {
+      @readings.row((zone, batch[i].at, sensor)) == batch[i].humidity
+        or any later in i + 1..done { batch[later].at == batch[i].at }
+    }
+
     key: ReadingKey = (zone, reading.at, sensor)
     if @readings.get(key) == reading.humidity { continue }
     @readings.put(key, reading.humidity)
@@ -71,6 +86,25 @@ pub fn State.record(edit self, zone: Name, sensor: Name, batch: [Reading]) -> In
   }
 
   changed
+}
+
+// A reading as the server receives it.
+pub spec data Arrival { key: ReadingKey, humidity: Humidity }
+
+pub spec fn arrivals_of(zone: Text, sensor: Text, batch: [Reading]) -> [Arrival] {
+  batch.map(reading => Arrival { key: (zone, reading.at, sensor), humidity: reading.humidity })
+}
+
+spec fn latest(arrivals: [Arrival], key: ReadingKey) -> Humidity? {
+  last = try arrivals.last()
+  if last.key == key { last.humidity } else { latest(arrivals[..arrivals.size - 1], key) }
+}
+
+// Whether the readings are those of `before` with these added, the later in place of the earlier.
+pub spec fn State.has_received(self, arrivals: [Arrival], before: State) -> Bool {
+  every key: ReadingKey {
+    @readings.row(key) == (latest(arrivals, key) else before.readings.row(key))
+  }
 }
 
 // What `State.rules` needs to know about a batch.

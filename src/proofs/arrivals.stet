@@ -1,0 +1,64 @@
+// Why the order in which readings arrive makes no difference to what's saved.
+part of state
+
+// What `State.record` claims of one batch is also true of any number of them, one after another.
+pub proof fn batches_add_up(
+  start: State,
+  middle: State,
+  end: State,
+  earlier: [Arrival],
+  later: [Arrival],
+) {
+  require middle.has_received(earlier, start), end.has_received(later, middle)
+
+  claim end.has_received(earlier + later, start)
+
+  prove every key: ReadingKey {
+    latest(earlier + later, key) == (latest(later, key) else latest(earlier, key))
+  } by {
+    latest_of_both(earlier, later, key)
+  }
+}
+
+proof fn latest_of_both(earlier: [Arrival], later: [Arrival], key: ReadingKey) {
+  claim latest(earlier + later, key) == (latest(later, key) else latest(earlier, key))
+}
+
+// Whether no reading corrects another.
+pub spec fn all_agree(arrivals: [Arrival]) -> Bool {
+  every one in arrivals {
+    every other in arrivals {
+      if one.key == other.key { one.humidity == other.humidity }
+    }
+  }
+}
+
+// The same readings may come in any order, in any batches, and any number of times.
+pub proof fn order_of_arrival_is_lost(
+  start: State,
+  one: State,
+  other: State,
+  arrivals: [Arrival],
+  shuffled: [Arrival],
+) {
+  require one.has_received(arrivals, start), other.has_received(shuffled, start)
+  require every arrival in arrivals { shuffled.has(arrival) }
+  require every arrival in shuffled { arrivals.has(arrival) }
+  require all_agree(arrivals)
+
+  claim every key: ReadingKey { one.readings.row(key) == other.readings.row(key) }
+
+  prove every key: ReadingKey { latest(arrivals, key) == latest(shuffled, key) } by {
+    latest_is_one_of_them(arrivals, key)
+    latest_is_one_of_them(shuffled, key)
+  }
+}
+
+proof fn latest_is_one_of_them(arrivals: [Arrival], key: ReadingKey) {
+  claim match latest(arrivals, key) {
+    some(humidity) => any arrival in arrivals {
+      arrival.key == key and arrival.humidity == humidity
+    }
+    none => every arrival in arrivals { arrival.key != key }
+  }
+}
