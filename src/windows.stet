@@ -89,27 +89,72 @@ pub fn Grid.windows_between(self, from: Time, to: Time, limit: Size) -> List<Win
 pub type Sample = Int where 0 <= it <= 10_000
 pub type Samples = List<Sample?> where it.size <= max_window_steps
 
+// Whether a time is in this step of the window that starts at `start`.
+pub spec fn Grid.is_in_step(self, start: Moment, step: Int, at: Moment) -> Bool {
+  length = @step_seconds * 1_000_000
+  step * length <= at.micros() - start.micros() < (step + 1) * length
+}
+
+// The mean of `count` readings that add up to `sum`. A half is rounded to the even side.
+pub spec fn mean_of(sum: Int, count: Int) -> Int? {
+  if count <= 0 { return none }
+  whole = sum / count
+  twice_the_rest = 2 * (sum - whole * count)
+  if twice_the_rest > count or (twice_the_rest == count and whole % 2 == 1) {
+    whole + 1
+  } else {
+    whole
+  }
+}
+
 // Averages the readings in each step. Only totals are kept, so the order they come in is lost.
-pub type Sampler { start: Moment, step: Duration, steps: List<StepTotal> }
-type StepTotal { sum: Int = 0, count: Int = 0 }
+pub type Sampler {
+  pub readonly grid: Grid,
+  pub readonly start: Moment,
+  pub readonly steps: List<StepTotal>,
+}
+  claim @steps.size == @grid.window_steps
+  claim every total in @steps { 0 <= total.sum <= 10_000 * total.count }
+
+pub data StepTotal { sum: Int = 0, count: Int = 0 }
 
 pub fn Sampler.new(grid: Grid, window: Window) -> Sampler {
-  steps = List.filled(grid.window_steps, StepTotal {})
-  Sampler { start: window.start, step: Duration.from_seconds(grid.step_seconds), steps }
+  claim result.grid == grid and result.start == window.start
+  claim every total in result.steps { total.sum == 0 and total.count == 0 }
+
+  Sampler { grid, start: window.start, steps: List.filled(grid.window_steps, StepTotal {}) }
 }
 
 // `at` has to be in the window.
 pub fn Sampler.add(edit self, at: Moment, humidity: Humidity) {
   require at >= @start
 
-  edit total = @steps[(at - @start) / @step]
+  // The reading counts once, in the step that has its time, and in no other.
+  claim @grid == old @grid and @start == old @start
+  claim every step, total in @steps {
+    if @grid.is_in_step(@start, step, at) {
+      total.sum == (old @steps)[step].sum + humidity.units
+        and total.count == (old @steps)[step].count + 1
+    } else {
+      total == (old @steps)[step]
+    }
+  }
+
+  edit total = @steps[(at - @start) / Duration.from_seconds(@grid.step_seconds)]
   total.sum += humidity.units
   total.count += 1
 }
 
-pub fn Sampler.samples(self) -> Samples { @steps.map(total => total.mean()) }
+pub fn Sampler.samples(self) -> Samples {
+  claim result.size == @steps.size
+  claim every step, total in @steps { result[step] == mean_of(total.sum, total.count) }
+
+  @steps.map(total => total.mean())
+}
 
 fn StepTotal.mean(self) -> Sample? {
+  claim if @sum >= 0 and @count >= 0 { result == mean_of(@sum, @count) }
+
   if @count == 0 { return none }
   @sum.mul_div(1, @count, :half_even) else panic("a mean is no larger than its sum")
 }

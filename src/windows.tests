@@ -31,6 +31,15 @@ test "a step's sample is the mean of its readings, and a step with none has no s
   expect sampler.samples() == [5_550, 0, none, none, none, 10_000]
 }
 
+test "a mean that's halfway between two hundredths goes to the even one" {
+  var sampler = Sampler(hourly, hourly.window_of(at("2027-01-07T09:00:00Z")))
+  sampler.add(at("2027-01-07T09:00:00Z"), 50.00)
+  sampler.add(at("2027-01-07T09:00:00Z"), 50.01)
+  sampler.add(at("2027-01-07T09:10:00Z"), 50.01)
+  sampler.add(at("2027-01-07T09:10:00Z"), 50.02)
+  expect sampler.samples()[..2] == [5_000, 5_002]
+}
+
 fn starts_between(from: Str, to: Str, limit: Size = 2) -> List<Moment>? {
   hourly.windows_between(at(from), at(to), limit)
     .map(windows => windows.map(window => window.start))
