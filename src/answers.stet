@@ -3,17 +3,11 @@ import json { Json }
 import logging
 import server/cached
 import server/store
+import ./sampling { samples_in }
 import ./series { Pair }
 import ./sources { Link }
 import ./state { State }
-import ./windows { Sampler, Samples, Window }
-
-// Only the window's own readings are used, so a late reading can't change another window's answer.
-fn samples_in(state: State, zone: Str, window: Window) -> Samples {
-  var sampler = Sampler(state.tuning.grid(), window)
-  for row in state.series(zone, window.start, window.end) { sampler.add(row.key().1, row.value()) }
-  sampler.samples()
-}
+import ./windows { Samples, Window }
 
 pub fn work_out(state: State, window: Window, pairs: [Pair]) -> List<Link> {
   var samples = Map<Text, Samples>()  // Each zone is read once, however many neighbors it has.

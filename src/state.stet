@@ -136,7 +136,30 @@ pub fn State.series(
 ) -> store.Iter<ReadingKey, Humidity, store.OnDisk> {
   claim not result.has_started
 
+  // The prover doesn't know how keys of three parts are ordered, so the range is left to tests.
+  claim every key: ReadingKey {
+    if result.rows_left().get(key) is some(humidity) {
+      key.0 == zone and @readings.row(key) == humidity
+    }
+  }
+
   @readings.all().under(zone).from((zone, from)).before((zone, to))
+}
+
+pub type Readings = SpecMap<ReadingKey, Humidity>
+
+// The rows that `series` gives for a window. It's only none if that call wouldn't return.
+pub spec fn State.readings_in(self, zone: Text, window: Window) -> Readings? {
+  @series_if_it_returns(zone, window)?.rows_left()
+}
+
+// A spec function can only rely on a call of code whose result is optional.
+fn State.series_if_it_returns(
+  self,
+  zone: Str,
+  window: Window,
+) -> store.Iter<ReadingKey, Humidity, store.OnDisk>? {
+  @series(zone, window.start, window.end)
 }
 
 // The key is the same whichever zone is named first.

@@ -68,3 +68,28 @@ test "a revision is never used again" {
   expect not is_allowed(state, after => after.window_revisions.put(at, 0))
   expect not is_allowed(state, after => after.window_revisions.put(at, 2))
 }
+
+// The proofs take a series to be whatever this walk gives, so this tries every edge of its range.
+test "a series has just its zone's readings in the range, in the order of their times" {
+  zones: List<Name> = ["a", "a-", "a0", "b"]
+  sensors: List<Name> = ["-", "main", "z".repeat(64)]
+  times = [-25h, -256us, -1us, 0s, 1us, 255us, 256us, 25h].map(offset => at + offset)
+  var state = State {}, keys = List<ReadingKey>()
+  for zone in zones {
+    for time in times {
+      for sensor in sensors {
+        _ = state.record(zone, sensor, [Reading { at: time, humidity: 50 }])
+        keys.push((zone, time, sensor))
+      }
+    }
+  }
+
+  for zone in zones {
+    for from in times {
+      for to in times {
+        expect state.series(zone, from, to).keys()
+          == keys.filter(key => key.0 == zone and from <= key.1 < to)
+      }
+    }
+  }
+}

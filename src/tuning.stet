@@ -18,6 +18,8 @@ pub data Tuning is Json {
     "max_lag_steps and min_overlap_steps can't add up to more than window_steps"
 
 pub fn Tuning.grid(self) -> Grid {
+  claim result.step_seconds == @step_seconds and result.window_steps == @window_steps
+
   Grid { step_seconds: @step_seconds, window_steps: @window_steps }
 }
 

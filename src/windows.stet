@@ -30,7 +30,7 @@ pub proof fn each_time_has_one_window(grid: Grid, at: Time, other: Time) {
   claim grid.window_of(other).contains(at) == (grid.window_of(other) == grid.window_of(at))
 }
 
-spec fn Grid.window_micros(self) -> Int { @step_seconds * @window_steps * 1_000_000 }
+pub spec fn Grid.window_micros(self) -> Int { @step_seconds * @window_steps * 1_000_000 }
 
 // Whether these are the windows that a range touches, each once and in order.
 pub spec fn Grid.are_windows_between(self, windows: [Window], from: Time, to: Time) -> Bool {
