@@ -3,16 +3,39 @@ import json { Json }
 import logging
 import server/cached
 import server/store
-import ./sampling { samples_in }
+import ./lags { Search }
+import ./sampling { samples_in, samples_of }
 import ./series { Pair }
 import ./sources { Link }
 import ./state { State }
 import ./windows { Samples, Window }
 
+// The best fit of the pair's first zone to its second, by the grower's settings.
+pub spec fn link_for(state: State, window: Window, pair: Pair) -> Link? {
+  first = try samples_of(state, pair.first, window)
+  second = try samples_of(state, pair.second, window)
+  search = Search {
+    max_lag: state.tuning.max_lag_steps,
+    min_overlap: state.tuning.min_overlap_steps,
+  }
+
+  Link { pair, fit: search.best_fit(first, second) }
+}
+
 pub fn work_out(state: State, window: Window, pairs: [Pair]) -> List<Link> {
+  claim result.size == pairs.size
+  claim every i, link in result { link_for(state, window, pairs[i]) == link }
+  claim every link in result {
+    if link.fit?.lag is some(lag) { lag.abs() <= state.tuning.max_lag_steps }
+  }
+
   var samples = Map<Text, Samples>()  // Each zone is read once, however many neighbors it has.
   for pair in pairs {
+    invariant every zone, found in samples { samples_of(state, zone, window) == found }
+
     for zone in [pair.first[..], pair.second[..]] {
+      invariant every known, found in samples { samples_of(state, known, window) == found }
+
       if not samples.has(zone) { samples[zone] = samples_in(state, zone, window) }
     }
   }

@@ -37,6 +37,13 @@ fn lag_view(link: Link, step_seconds: StepSeconds) -> LagView {
   claim result.lag_steps == link.fit?.lag and result.correlation == link.fit?.correlation
   claim if result.lag_steps is some(lag) and lag > 0 { result.leader == result.first }
   claim if result.lag_steps is some(lag) and lag < 0 { result.leader == result.second }
+  claim if result.lag_steps is none | some(0) { result.leader is none }
+
+  // It's the same lag in either unit.
+  claim match result.lag_steps {
+    some(lag) => result.lag_seconds is some(seconds) and seconds == lag * step_seconds
+    none => result.lag_seconds is none
+  }
 
   LagView {
     first: link.pair.first,
