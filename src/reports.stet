@@ -5,11 +5,11 @@ import json { Json }
 import server/http { Request, Response, Staff }
 import server/sheets
 import server/verbs { Verbs }
-import ./answers
+import ./answers { link_for }
 import ./correlation { Correlation }
 import ./series { Name, Pair, Time }
 import ./sources { likely_sources, Link }
-import ./state { database }
+import ./state { database, State }
 import ./windows { StepSeconds, Window }
 
 pub fn add_routes(edit router: http.Router<Text>) {
@@ -80,7 +80,6 @@ data Period is http.Query { from: Time, to: Time }
 
 const max_exported_windows = 3_000  // That's a year, with the default settings.
 
-// This doesn't use the kept answers, since filling one would work out every other pair too.
 fn export_lags(
   _: Staff<Text>,
   request: Request,
@@ -88,37 +87,92 @@ fn export_lags(
   second: Name,
   period: Period,
 ) -> Response {
+  // The sheet that's sent has the rows for the zones and the period that were asked for.
+  claim before lag_rows(_, pair, wanted) {
+    pair.first == first and pair.second == second and wanted == period
+  }
+
+  claim before lag_table(rows) {
+    any lag_rows returned found { found == rows }
+  }
+
+  claim before sheets.download(_, sheet) {
+    any lag_table returned table { identical(table, sheet) }
+  }
+
+  claim if succeeds {
+    any sheets.download returned reply { identical(reply, result) }
+  }
+
   error.check(period.from <= period.to, "`from` can't be after `to`", code: "bad_range")
   pair = Pair { first, second }
   database.read(request, state => {
     if not state.are_neighbors(pair) { fail error.not_found() }
-    windows = state.tuning.grid().windows_between(period.from, period.to, max_exported_windows)
-      else fail error.bad_request(
-        "an export can have at most 3,000 windows",
-        code: "too_many_windows",
-      )
+    rows = lag_rows(state, pair, period) else fail error.bad_request(
+      "an export can have at most 3,000 windows",
+      code: "too_many_windows",
+    )
 
-    var sheet = new_lag_table()
-    for window in windows {
-      for link in answers.work_out(state, window, [pair]) {
-        add_row(edit sheet, window, lag_view(link, state.tuning.step_seconds))
-      }
-    }
-
-    sheets.download("lags.{first}.{second}.csv", sheet)
+    sheets.download("lags.{first}.{second}.csv", lag_table(rows))
   })
 }
 
-fn new_lag_table() -> csv.Writer {
+data LagRow { window: Window, lag: LagView }
+
+// Returns none if there would be too many. This doesn't use the kept answers, since filling one
+// would work out every other pair too.
+fn lag_rows(state: State, pair: Pair, period: Period) -> List<LagRow>? {
+  spec grid = state.tuning.grid()
+  claim (result is none) == (grid.windows_between(period.from, period.to, 3_000) is none)
+  claim if result is some(rows) {
+    grid.are_windows_between(rows.map(row => row.window), period.from, period.to)
+  }
+
+  claim if result is some(rows) {
+    every row in rows {
+      link_for(state, row.window, pair) is some(link)
+        and row.lag == lag_view(link, state.tuning.step_seconds)
+    }
+  }
+
+  claim if result is some(rows) {
+    every row in rows {
+      if row.lag.lag_steps is some(lag) { lag.abs() <= state.tuning.max_lag_steps }
+    }
+  }
+
+  windows = try state.tuning.grid().windows_between(period.from, period.to, max_exported_windows)
+  var rows = List<LagRow>()
+  for done, window in windows {
+    invariant rows.map(row => row.window) == windows[..done]
+
+    link = answers.work_out(state, window, [pair])[0]
+    rows.push(LagRow { window, lag: lag_view(link, state.tuning.step_seconds) })
+  }
+
+  rows
+}
+
+fn lag_table(rows: [LagRow]) -> csv.Writer {
+  claim add_row.calls.size == rows.size
+  claim before add_row(_, row) { rows.get(add_row.calls.size) == row }
+
   // The zones' columns come first, as words, or a spreadsheet would take the name 3-4 for a date.
   var sheet = csv.Writer.for_people(',', [:words, :words, :words])
   sheet.write_row([
     "first", "second", "leader", "start", "end", "lag_steps", "lag_seconds", "correlation",
   ])
+  for done, row in rows {
+    invariant add_row.calls.size == done
+
+    add_row(edit sheet, row)
+  }
+
   sheet
 }
 
-fn add_row(edit sheet: csv.Writer, window: Window, lag: LagView) {
+fn add_row(edit sheet: csv.Writer, row: LagRow) {
+  LagRow { window, lag } = row
   sheet.write_row([
     lag.first,
     lag.second,
