@@ -2,7 +2,7 @@
 //
 // Each window has a revision, which is how a kept answer is known to be out of date. Whatever could
 // change a window's answer gives it a revision that's higher than any before, in the same change.
-part proofs/arrivals
+part proofs/arrivals, proofs/revisions
 
 import server/saved_state { Tx }
 import server/store
@@ -37,8 +37,12 @@ RevisionIndexes is store.Indexes<Moment, Int> {
 
 pub const database = saved_state.Database<State>.new()
 
+pub spec fn State.revision(self, window: Window) -> Int {
+  max(@setup_revision, @window_revisions.row(window.start) else 0)
+}
+
 pub fn State.revision_of(self, window: Window) -> Int {
-  claim result == max(@setup_revision, @window_revisions.row(window.start) else 0)
+  claim result == @revision(window)
 
   max(@setup_revision, @window_revisions.get(window.start) else 0)
 }
@@ -229,6 +233,11 @@ pub State is saved_state.Stored {
       only_new and before.last_revision <= last_revision,
     )
     proved require kept_rising
+
+    // This is what those rules are for. See proofs/revisions.stet.
+    if not tx.skips_proof {
+      proved require after.follows(before)
+    }
 
     in_order = neighbors.all_changes(before.neighbors, ((first, second), _, border) => {
       border is none or first < second

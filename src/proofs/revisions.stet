@@ -1,0 +1,47 @@
+// Why a window's revision stands for its readings, the map and the settings.
+part of state
+
+pub spec fn State.has_same_setup(self, other: State) -> Bool {
+  @tuning == other.tuning
+    and (every key: (Text, Text) { @neighbors.row(key) == other.neighbors.row(key) })
+}
+
+// All that a window's revision covers is the same in both states.
+pub spec fn State.agrees_on(self, other: State, window: Window) -> Bool {
+  @has_same_setup(other)
+    and (every key: ReadingKey {
+      if window.contains(key.1) { @readings.row(key) == other.readings.row(key) }
+    })
+}
+
+// `State.rules` proves this of each change: whatever differs has a revision that's new since then.
+pub spec fn State.follows(self, earlier: State) -> Bool {
+  earlier.last_revision <= @last_revision
+    and (every start: Moment {
+      @window_revisions.row(start) == earlier.window_revisions.row(start)
+        or (@window_revisions.row(start) is some(revision)
+          and earlier.last_revision < revision <= @last_revision)
+    })
+    and (earlier.last_revision < @setup_revision <= @last_revision
+      or (@setup_revision == earlier.setup_revision
+        and @has_same_setup(earlier)
+        and (every key: ReadingKey {
+          @readings.row(key) == earlier.readings.row(key)
+            or (Time.of(key.1) is some(at)
+              and @window_revisions.row(@tuning.grid().window_of(at).start) is some(revision)
+              and revision > earlier.last_revision)
+        })))
+}
+
+// So it's also true across any number of changes, including none.
+pub proof fn changes_add_up(first: State, second: State, third: State) {
+  claim first.follows(first)
+  claim if second.follows(first) and third.follows(second) { third.follows(first) }
+}
+
+pub proof fn same_revision_means_same_inputs(earlier: State, later: State, at: Time) {
+  require earlier.follows(State {}), later.follows(earlier)
+
+  spec window = later.tuning.grid().window_of(at)
+  claim if later.revision(window) == earlier.revision(window) { later.agrees_on(earlier, window) }
+}
