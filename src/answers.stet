@@ -1,13 +1,15 @@
 // Works out a window's lags from the stored readings, and keeps them until they're out of date.
+part proofs/answers
+
 import json { Json }
 import logging
 import server/cached
 import server/store
 import ./lags { Search }
-import ./sampling { samples_in, samples_of }
-import ./series { Pair }
+import ./sampling { same_inputs_give_same_samples, samples_in, samples_of }
+import ./series { Pair, Time }
 import ./sources { Link }
-import ./state { State }
+import ./state { same_revision_means_same_inputs, same_setup_has_same_pairs, State }
 import ./windows { Samples, Window }
 
 // The best fit of the pair's first zone to its second, by the grower's settings.
@@ -44,9 +46,19 @@ pub fn work_out(state: State, window: Window, pairs: [Pair]) -> List<Link> {
   pairs.map(pair => Link { pair, fit: search.best_fit(samples[pair.first], samples[pair.second]) })
 }
 
+// Whether these are the links that the saved data gives for each pair on the map.
+pub spec fn is_answer(links: [Link], state: State, window: Window) -> Bool {
+  links.size == state.saved_pairs().size
+    and (every i, pair in state.saved_pairs() { link_for(state, window, pair) == links[i] })
+}
+
 // The cache's key. A late reading changes the revision, so the earlier entry is never asked for
 // again, even if it was still being worked out when the reading came.
 data Question is Json { start: Moment, revision: Int }
+
+spec fn question_for(state: State, window: Window) -> Question {
+  Question { start: window.start, revision: state.revision(window) }
+}
 
 pub data Answer { revision: Int, links: List<Link> }
 

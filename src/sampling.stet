@@ -1,5 +1,8 @@
 // Turns a zone's saved readings into a window's samples.
-import ./state { ReadingKey, Readings, State }
+part proofs/sampling
+
+import ./series { Time }
+import ./state { same_inputs_have_same_readings, ReadingKey, Readings, State }
 import ./windows { Grid, mean_of, Sample, Sampler, Samples, Window }
 
 // One step of the window that begins at `start`.

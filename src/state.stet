@@ -140,13 +140,6 @@ pub fn State.series(
 ) -> store.Iter<ReadingKey, Humidity, store.OnDisk> {
   claim not result.has_started
 
-  // The prover doesn't know how keys of three parts are ordered, so the range is left to tests.
-  claim every key: ReadingKey {
-    if result.rows_left().get(key) is some(humidity) {
-      key.0 == zone and @readings.row(key) == humidity
-    }
-  }
-
   @readings.all().under(zone).from((zone, from)).before((zone, to))
 }
 
@@ -155,6 +148,13 @@ pub type Readings = SpecMap<ReadingKey, Humidity>
 // The rows that `series` gives for a window. It's only none if that call wouldn't return.
 pub spec fn State.readings_in(self, zone: Text, window: Window) -> Readings? {
   @series_if_it_returns(zone, window)?.rows_left()
+}
+
+// The prover doesn't know how keys of three parts are ordered, so the range is left to tests.
+pub proof fn finds_only_saved_readings(state: State, zone: Text, window: Window, key: ReadingKey) {
+  claim if state.readings_in(zone, window) is some(found) and found.get(key) is some(humidity) {
+    key.0 == zone and state.readings.row(key) == humidity
+  }
 }
 
 // A spec function can only rely on a call of code whose result is optional.
@@ -171,8 +171,14 @@ fn border_key(pair: Pair) -> (Text, Text) {
   if pair.first < pair.second { (pair.first, pair.second) } else { (pair.second, pair.first) }
 }
 
+pub spec fn State.saved_pairs(self) -> [Pair] {
+  @neighbors.entries().map(((key, _)) => Pair { first: key.0, second: key.1 })
+}
+
 // Each pair of neighbors once, in the order of their names.
 pub fn State.pairs(self) -> List<Pair> {
+  claim result == @saved_pairs()
+
   @neighbors.all().keys().map(((first, second)) => Pair { first, second })
 }
 

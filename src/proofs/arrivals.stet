@@ -48,6 +48,11 @@ pub proof fn order_of_arrival_is_lost(
 
   claim every key: ReadingKey { one.readings.row(key) == other.readings.row(key) }
 
+  // That's what `same_inputs_give_same_answer` needs, so no answer shows the order either.
+  claim if one.has_same_setup(other) {
+    every window: Window { one.agrees_on(other, window) }
+  }
+
   prove every key: ReadingKey { latest(arrivals, key) == latest(shuffled, key) } by {
     latest_is_one_of_them(arrivals, key)
     latest_is_one_of_them(shuffled, key)

@@ -39,9 +39,30 @@ pub proof fn changes_add_up(first: State, second: State, third: State) {
   claim if second.follows(first) and third.follows(second) { third.follows(first) }
 }
 
+pub spec fn State.follows_the_rules(self) -> Bool { @follows(State {}) }
+
 pub proof fn same_revision_means_same_inputs(earlier: State, later: State, at: Time) {
-  require earlier.follows(State {}), later.follows(earlier)
+  require earlier.follows_the_rules(), later.follows(earlier)
 
   spec window = later.tuning.grid().window_of(at)
   claim if later.revision(window) == earlier.revision(window) { later.agrees_on(earlier, window) }
+}
+
+pub proof fn same_setup_has_same_pairs(one: State, other: State) {
+  require one.has_same_setup(other)
+
+  claim one.saved_pairs() == other.saved_pairs()
+
+  same_members_sorted(one.neighbors.entries(), other.neighbors.entries(), (a, b) => a.0 < b.0)
+}
+
+pub proof fn same_inputs_have_same_readings(one: State, other: State, zone: Text, window: Window) {
+  require one.agrees_on(other, window)
+
+  claim if one.readings_in(zone, window) is some(ones)
+      and other.readings_in(zone, window) is some(others) {
+    every key: ReadingKey {
+      if window.contains(key.1) { ones.get(key) == others.get(key) }
+    }
+  }
 }

@@ -1,0 +1,48 @@
+// Why a kept answer is never out of date.
+part of answers
+
+// A window's answer depends only on its own readings, the map and the settings.
+pub proof fn same_inputs_give_same_answer(
+  one: State,
+  other: State,
+  at: Time,
+  ones: [Link],
+  others: [Link],
+) {
+  spec window = one.tuning.grid().window_of(at)
+
+  require one.agrees_on(other, window)
+  require is_answer(ones, one, window), is_answer(others, other, window)
+
+  claim ones == others
+
+  same_setup_has_same_pairs(one, other)
+  prove every i, pair in one.saved_pairs() { ones[i] == others[i] } by {
+    same_inputs_give_same_samples(one, other, pair.first, at)
+    same_inputs_give_same_samples(one, other, pair.second, at)
+  }
+}
+
+// Whatever is saved between two requests, they only share a key if they should get one answer.
+pub proof fn same_key_means_same_answer(
+  earlier: State,
+  later: State,
+  first_time: Time,
+  second_time: Time,
+  kept: [Link],
+  fresh: [Link],
+) {
+  spec first = earlier.tuning.grid().window_of(first_time)
+  spec second = later.tuning.grid().window_of(second_time)
+
+  require earlier.follows_the_rules(), later.follows(earlier)
+  require is_answer(kept, earlier, first), is_answer(fresh, later, second)
+
+  claim if question_for(earlier, first) == question_for(later, second) { kept == fresh }
+
+  same_revision_means_same_inputs(earlier, later, second_time)
+  if question_for(earlier, first) == question_for(later, second) {
+    prove first == second
+    same_inputs_give_same_answer(later, earlier, second_time, fresh, kept)
+  }
+}
