@@ -64,8 +64,19 @@ pub data Answer { revision: Int, links: List<Link> }
 
 // The revision and the lags both come from `state`, which doesn't change, so they always match.
 pub fn for_window(state: Frozen<State>, window: Window) -> Answer {
+  claim before cached.any_answer<Question, List<Link>>(_, _, question, _) {
+    question == question_for(state, window)
+  }
+
+  claim if succeeds { result.revision == state.revision(window) }
+  claim if succeeds {
+    any cached.any_answer<Question, List<Link>> returned links { links == result.links }
+  }
+
   revision = store.read_state(state, saved => saved.revision_of(window))
   links = cached.any_answer("window_lags", 24h, Question { start: window.start, revision }, () => {
+    claim if succeeds { is_answer(result, state, window) }
+
     logging.info("working out a window", [("start", "{window.start}"), ("revision", "{revision}")])
     store.read_state(state, saved => work_out(saved, window, saved.pairs()))
   })

@@ -3,6 +3,7 @@ import csv
 import error
 import json { Json }
 import server/http { Request, Response, Staff }
+import server/saved_state
 import server/sheets
 import server/verbs { Verbs }
 import ./answers { link_for }
@@ -64,6 +65,27 @@ data WindowView is Json {
 }
 
 fn show_window(_: Staff<Text>, at: Time) -> WindowView {
+  claim if succeeds { result.start <= at < result.end }
+
+  // The answer is asked for from what's saved now, and is shown whole, by that state's settings.
+  claim before answers.for_window(state, window) {
+    window == state.tuning.grid().window_of(at)
+      and any saved_state.Database<State>.state returned saved { identical(saved, state) }
+  }
+
+  claim if succeeds {
+    any answers.for_window(state, window) returned answer {
+      result.start == window.start
+        and result.end == window.end
+        and result.revision == answer.revision
+        and result.pairs.size == answer.links.size
+        and (every i, link in answer.links {
+          result.pairs[i] == lag_view(link, state.tuning.step_seconds)
+        })
+        and result.likely_sources == likely_sources(answer.links, state.tuning.min_correlation)
+    }
+  }
+
   state = database.state()
   window = state.tuning.grid().window_of(at)
   answer = answers.for_window(state, window)

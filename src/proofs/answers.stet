@@ -46,3 +46,9 @@ pub proof fn same_key_means_same_answer(
     same_inputs_give_same_answer(later, earlier, second_time, fresh, kept)
   }
 }
+
+// The cache keeps keys and answers as JSON, which loses nothing of either.
+pub proof fn reads_back(question: Question, links: List<Link>) {
+  claim json.try_decode<Question>(json.encode(question)) == question
+  claim json.try_decode<List<Link>>(json.encode(links)) == links
+}
