@@ -1,109 +1,136 @@
 #!/usr/bin/env python3
-"""Compares the built server with a plain version of its rules, written in Python.
+"""Compares the built server with a plain version of its rules, in support/model.py.
 
-Noisy readings arrive late, out of order and corrected. Answers are read between the batches, so
-that a stale one would show, and the server is killed along the way.
+Readings arrive late, out of order and corrected. Answers are read between the changes, so that a
+stale one would show, and the server is killed along the way.
 """
 import csv
 import io
+import itertools
+import json
 import math
 import random
-import statistics
-from fractions import Fraction
+from decimal import Decimal
 
+from support.model import Model
 from support.server import Server, timestamp
 
-STEP, STEPS, MAX_LAG, MIN_OVERLAP, STRONG = 30, 40, 6, 12, 0.7
-WINDOW = STEP * STEPS
-STARTS = [-WINDOW, 0, WINDOW]  # in seconds since 1970
-DELAYS = {"a": 3, "b": 0, "c": 2, "d": 7}  # The damp starts in b, and never reaches e.
-PAIRS = [("a", "b"), ("b", "c"), ("b", "e"), ("c", "d")]
 
-saved = {}  # hundredths of a percent, by zone, sensor and second
+class Both:
+    """Does everything to the server and the model, and expects the same of each."""
 
+    def __init__(self, server):
+        self.server, self.model = server, Model()
 
-def samples(zone, start):
-    steps = {}
-    for (each, _, second), value in saved.items():
-        if each == zone and start <= second < start + WINDOW:
-            steps.setdefault((second - start) // STEP, []).append(value)
-    return {step: round(Fraction(sum(values), len(values))) for step, values in steps.items()}
+    def retune(self, **settings):
+        self.server.json("PATCH", "/settings", settings)
+        self.model.settings.update(settings)
 
+    def toggle(self, first, second):
+        pair = min(first, second), max(first, second)
+        method = "DELETE" if pair in self.model.pairs else "PUT"
+        self.server.call(method, f"/neighbors/{first}/{second}")
+        self.model.pairs ^= {pair}
 
-def best_fit(first, second, start):
-    xs, ys = samples(first, start), samples(second, start)
-    fits = {}
-    for lag in range(-MAX_LAG, MAX_LAG + 1):
-        x = [xs[step] for step in xs if step + lag in ys]
-        y = [ys[step + lag] for step in xs if step + lag in ys]
-        if len(x) >= MIN_OVERLAP and len(set(x)) > 1 and len(set(y)) > 1:
-            fits[lag] = statistics.correlation(x, y)
-    return max(fits.items(), key=lambda fit: fit[1], default=(None, None))
+    def post(self, zone, sensor, batch):
+        readings = [{"at": timestamp(second), "humidity": value / 100} for second, value in batch]
+        body = {"sensor": sensor, "readings": readings}
+        receipt = self.server.json("POST", f"/zones/{zone}/readings", body)
+        changed = self.model.record(zone, sensor, batch)
+        assert receipt == {"accepted": len(batch), "changed": changed}
 
+    def check_window(self, second):
+        reply = self.server.call("GET", f"/windows/{timestamp(second)}")
+        answer, expected = json.loads(reply, parse_float=Decimal), self.model.window(second)
+        del answer["revision"]
+        assert answer == expected, (self.model.settings, answer, expected)
+        return answer
 
-def likely_sources(fits):
-    leads = {}
-    for (first, second), (lag, correlation) in fits.items():
-        if correlation is not None and correlation >= STRONG:
-            leads.setdefault(first, []).append(lag > 0)
-            leads.setdefault(second, []).append(lag < 0)
-    return sorted(zone for zone in leads if all(leads[zone]))
-
-
-def check_fit(lag, correlation, expected):
-    assert lag == expected[0], (lag, expected)
-    if lag is None:
-        assert correlation is None
-    else:
-        assert abs(correlation - expected[1]) < 1.001e-6, (correlation, expected)
+    def check_exports(self, since, until):
+        period = f"from={timestamp(since)}&to={timestamp(until)}"
+        for pair in sorted(self.model.pairs):
+            for first, second in pair, pair[::-1]:
+                sheet = self.server.call("GET", f"/neighbors/{first}/{second}/lags.csv?{period}")
+                rows = list(csv.DictReader(io.StringIO(sheet.decode("utf-8-sig"))))
+                expected = self.model.export(first, second, since, until)
+                assert rows == expected, (self.model.settings, rows, expected)
 
 
-def check_window(server, start):
-    answer = server.json("GET", f"/windows/{timestamp(start + random.randrange(WINDOW))}")
-    fits = {pair: best_fit(*pair, start) for pair in PAIRS}
-    assert [(pair["first"], pair["second"]) for pair in answer["pairs"]] == PAIRS
-    for pair, expected in zip(answer["pairs"], fits.values()):
-        check_fit(pair["lag_steps"], pair["correlation"], expected)
-    assert answer["likely_sources"] == likely_sources(fits)
-    return answer
+def check_noisy_damp(both):
+    """The damp starts in b, and never reaches e."""
+    step, window, delays = 30, 1_200, {"a": 3, "b": 0, "c": 2, "d": 7}
+
+    def measure(zone, second):
+        damp = math.sin((second / step - delays[zone]) / 3) if zone in delays else 0
+        return round(7000 + 2000 * damp) + random.randint(-150, 150)
+
+    both.retune(
+        step_seconds=step,
+        window_steps=40,
+        max_lag_steps=6,
+        min_overlap_steps=12,
+        min_correlation=0.7,
+    )
+    for first, second in "ba", "cb", "eb", "dc":
+        both.toggle(first, second)
+
+    for turn in range(300):
+        zone, sensor = random.choice("abcde"), random.choice(["north", "south"])
+        seconds = [random.randrange(-window, 2 * window, 10) for _ in range(8)]
+        both.post(zone, sensor, [(second, measure(zone, second)) for second in seconds])
+        if turn == 150:
+            both.server.kill_and_restart()
+        answers = [both.check_window(i * window + random.randrange(window)) for i in (-1, 0, 1)]
+
+    for answer in answers:
+        assert answer["likely_sources"] == ["b"], answer
+    both.check_exports(-window, 2 * window)
 
 
-def check_export(server, first, second):
-    period = f"from={timestamp(STARTS[0])}&to={timestamp(STARTS[-1] + WINDOW)}"
-    sheet = server.call("GET", f"/neighbors/{first}/{second}/lags.csv?{period}").decode("utf-8-sig")
-    for start, row in zip(STARTS, csv.DictReader(io.StringIO(sheet)), strict=True):
-        check_fit(int(row["lag_steps"]), float(row["correlation"]), best_fit(first, second, start))
+def check_ties_and_settings(both):
+    """Series that repeat or rise steadily make ties common, as the map and the settings change."""
+    zones, since, until = ["bay-1", "bay-10", "bay-2", "x"], -100_000, -99_940
 
+    def retune():
+        steps = random.randint(3, 14)
+        overlap = random.randint(3, min(steps, 5))
+        both.retune(
+            step_seconds=random.choice([1, 1, 2, 3]),
+            window_steps=steps,
+            max_lag_steps=random.randint(0, steps - overlap),
+            min_overlap_steps=overlap,
+            min_correlation=random.choice([0.000001, 0.5, 0.7, 1]),
+        )
 
-def measure(zone, second):
-    damp = math.sin((second / STEP - DELAYS[zone]) / 3) if zone in DELAYS else 0
-    return round(7000 + 2000 * damp) + random.randint(-150, 150)
+    def post():
+        cycle = itertools.cycle(random.choices([0, 5_000, 5_001, 10_000], k=random.randint(2, 4)))
+        values = cycle if random.random() < 0.7 else itertools.count(1_000, 100)
+        batch = random.sample(list(zip(range(since, until), values)), random.choice([5, 55, 60]))
+        zone, sensor = random.choice([(zone, "main") for zone in zones] + [("x", "spare")])
+        both.post(zone, sensor, batch)
+
+    def toggle():
+        both.toggle(*random.sample(zones, 2))
+
+    for first, second in sorted(both.model.pairs):
+        both.toggle(first, second)
+    retune()
+
+    for turn in range(600):
+        random.choices([post, retune, toggle], [6, 1, 1])[0]()
+        if turn == 300:
+            both.server.kill_and_restart()
+        for second in range(since, until, 13):
+            both.check_window(second)
+        if turn % 10 == 0:
+            both.check_exports(*sorted(random.choices(range(since, until), k=2)))
+
+    for rule in "zero", "nearer", "both directions":
+        assert both.model.ties[rule] >= 20, f"too few ties to test: {both.model.ties}"
 
 
 random.seed(1)
 with Server() as server:
-    server.json("PATCH", "/settings", {
-        "step_seconds": STEP,
-        "window_steps": STEPS,
-        "max_lag_steps": MAX_LAG,
-        "min_overlap_steps": MIN_OVERLAP,
-    })
-    for first, second in PAIRS:
-        server.call("PUT", f"/neighbors/{second}/{first}")
-
-    for turn in range(300):
-        zone, sensor = random.choice("abcde"), random.choice(["north", "south"])
-        seconds = [random.randrange(STARTS[0], STARTS[-1] + WINDOW, 10) for _ in range(8)]
-        batch = [(second, measure(zone, second)) for second in seconds]
-        readings = [{"at": timestamp(second), "humidity": value / 100} for second, value in batch]
-        server.json("POST", f"/zones/{zone}/readings", {"sensor": sensor, "readings": readings})
-        saved.update({(zone, sensor, second): value for second, value in batch})
-        if turn == 150:
-            server.kill_and_restart()
-        answers = [check_window(server, start) for start in STARTS]
-
-    for answer in answers:
-        assert answer["likely_sources"] == ["b"], answer
-    for first, second in PAIRS:
-        check_export(server, first, second)
-        check_export(server, second, first)
+    both = Both(server)
+    check_noisy_damp(both)
+    check_ties_and_settings(both)

@@ -1,0 +1,113 @@
+"""A plain version of the rules in SPEC.md and NOTES.md. Times are in seconds since 1970."""
+import collections
+import math
+import statistics
+from decimal import Decimal
+from fractions import Fraction
+
+from .server import timestamp
+
+
+def deviations(values):
+    """How far each is from the mean, times their number, so that it's a whole number."""
+    total = sum(values)
+    return [len(values) * value - total for value in values]
+
+
+def correlation(xs, ys):
+    """Pearson's, worked out exactly and then cut to six places."""
+    dx, dy = deviations(xs), deviations(ys)
+    xy = sum(x * y for x, y in zip(dx, dy))
+    size = math.isqrt(10**12 * xy * xy // (sum(x * x for x in dx) * sum(y * y for y in dy)))
+    exact = Decimal(size if xy >= 0 else -size).scaleb(-6)
+    assert abs(float(exact) - statistics.correlation(xs, ys)) < 1.001e-6
+    return exact
+
+
+def shown(seconds):
+    return timestamp(seconds).replace("Z", ".000Z")
+
+
+def cell(value):
+    return "" if value is None else str(value)
+
+
+class Model:
+    def __init__(self):
+        self.settings = {}
+        self.pairs = set()  # each in the order of its names
+        self.readings = collections.defaultdict(dict)  # hundredths, by zone, and sensor and time
+        self.ties = collections.Counter()  # how often each rule for ties has decided a lag
+
+    def record(self, zone, sensor, batch):
+        """Returns how many of the readings changed anything."""
+        changed = 0
+        for second, value in batch:
+            changed += self.readings[zone].get((sensor, second)) != value
+            self.readings[zone][sensor, second] = value
+        return changed
+
+    def window_seconds(self):
+        return self.settings["step_seconds"] * self.settings["window_steps"]
+
+    def start_of(self, second):
+        return second - second % self.window_seconds()
+
+    def samples(self, zone, start):
+        steps, end = collections.defaultdict(list), start + self.window_seconds()
+        for (_, second), value in self.readings[zone].items():
+            if start <= second < end:
+                steps[(second - start) // self.settings["step_seconds"]].append(value)
+        return {step: round(Fraction(sum(values), len(values))) for step, values in steps.items()}
+
+    def best_fit(self, first, second, start):
+        xs, ys = self.samples(first, start), self.samples(second, start)
+        limit, fits = self.settings["max_lag_steps"], {}
+        for lag in range(-limit, limit + 1):
+            x = [xs[step] for step in xs if step + lag in ys]
+            y = [ys[step + lag] for step in xs if step + lag in ys]
+            if len(x) >= self.settings["min_overlap_steps"] and len(set(x)) > 1 and len(set(y)) > 1:
+                fits[lag] = correlation(x, y)
+        if not fits:
+            return None, None
+
+        best = max(fits.values())
+        tied = [lag for lag in fits if fits[lag] == best]
+        nearest = [lag for lag in tied if abs(lag) == min(map(abs, tied))]
+        if len(nearest) == 2:
+            self.ties["both directions"] += 1
+            return None, best
+        if len(tied) > 1:
+            self.ties["zero" if nearest == [0] else "nearer"] += 1
+        return nearest[0], best
+
+    def lag(self, first, second, start):
+        lag, strength = self.best_fit(first, second, start)
+        return {
+            "first": first,
+            "second": second,
+            "lag_steps": lag,
+            "lag_seconds": None if lag is None else lag * self.settings["step_seconds"],
+            "correlation": strength,
+            "leader": None if not lag else first if lag > 0 else second,
+        }
+
+    def edges(self, start):
+        return {"start": shown(start), "end": shown(start + self.window_seconds())}
+
+    def window(self, second):
+        start = self.start_of(second)
+        lags = [self.lag(*pair, start) for pair in sorted(self.pairs)]
+        strong = Decimal(str(self.settings["min_correlation"]))
+        leads = collections.defaultdict(list)
+        for lag in lags:
+            if lag["correlation"] is not None and lag["correlation"] >= strong:
+                for zone in lag["first"], lag["second"]:
+                    leads[zone].append(lag["leader"] == zone)
+        sources = sorted(zone for zone in leads if all(leads[zone]))
+        return self.edges(start) | {"pairs": lags, "likely_sources": sources}
+
+    def export(self, first, second, since, until):
+        starts = sorted({self.start_of(at) for at in range(since, until)})
+        rows = [self.lag(first, second, start) | self.edges(start) for start in starts]
+        return [{name: cell(value) for name, value in row.items()} for row in rows]
