@@ -41,7 +41,7 @@ fn add(caller: SignedIn<Text>, request: Request, zone: Name, batch: Batch) -> Re
       }
   }
 
-  claim before http.json_of(_, _) { State.record returned _ }
+  claim before http.json_of(_, _) { State.record called }
 
   readings = batch.readings.map(new => Reading { at: new.at, humidity: to_humidity(new.humidity) })
   database.write(request, caller, (state, _) => {
