@@ -221,6 +221,21 @@ test "damp that spreads from the middle bay is traced to it" {
   })
 }
 
+test "two zones that take turns have a correlation but no leader, even from a kept answer" {
+  with_server(() => {
+    use_short_windows()
+    connect("a", "b")
+    _ = post_series("a", 0, List.filled_by(12, step => 50 + 30 * (step % 2)))
+    _ = post_series("b", 0, List.filled_by(12, step => 80 - 30 * (step % 2)))
+    for _ in 0..2 {
+      answer = window_at(0)
+      expect answer.json_at("pairs.0")
+        == `{"first":"a","second":"b","lag_steps":null,"lag_seconds":null,"correlation":1.000000,"leader":null}`
+      expect answer.json_at("likely_sources") == "[]"
+    }
+  })
+}
+
 test "a reading counts at its window's start, and not at its end" {
   with_server(() => {
     retune(`{"window_steps":3,"max_lag_steps":0,"min_overlap_steps":3}`)
@@ -334,6 +349,42 @@ test "a late reading isn't hidden by an answer that was being worked out as it c
     })
 
     expect first_lag() == -1
+  })
+}
+
+test "a lower limit isn't hidden by an answer that was being worked out as it was set" {
+  with_server(() => {
+    set_up_leader()
+    simulate(only: [], () => {
+      _ = tasks.map_index(3, i => {
+        if i > 0 {
+          expect first_lag() is 2 | 1
+        } else {
+          retune(`{"max_lag_steps":1}`)
+          expect first_lag() == 1
+        }
+      })
+    })
+
+    expect first_lag() == 1
+  })
+}
+
+test "a window's parts may arrive at once and in any order, while it's being read" {
+  with_server(() => {
+    use_short_windows()
+    connect("a", "b")
+    simulate(only: [], () => {
+      _ = tasks.map_index(4, i => {
+        (zone, values) = if i < 2 { ("a", spell_at(4)) } else { ("b", spell_at(6)) }
+        first = 6 * (i % 2)
+        expect post_series(zone, first, values[first..first + 6]).int_at("changed") == 6
+        expect window_at(0).status() == 200
+      })
+    })
+
+    expect window_at(0).json_at("pairs.0")
+      == `{"first":"a","second":"b","lag_steps":2,"lag_seconds":120,"correlation":1.000000,"leader":"a"}`
   })
 }
 
