@@ -36,8 +36,6 @@ pub fn work_out(state: State, window: Window, pairs: [Pair]) -> List<Link> {
     invariant every zone, found in samples { samples_of(state, zone, window) == found }
 
     for zone in [pair.first[..], pair.second[..]] {
-      invariant every known, found in samples { samples_of(state, known, window) == found }
-
       if not samples.has(zone) { samples[zone] = samples_in(state, zone, window) }
     }
   }

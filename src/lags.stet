@@ -92,6 +92,7 @@ pub fn Search.best_fit(self, first: Samples, second: Samples) -> Fit? {
 
   var best = @correlation_at(first, second, 0).map(correlation => Fit { lag: 0, correlation })
   for distance in 1..@max_lag + 1 {
+    // `best` meets the claims above, for the lags that have been tried.
     invariant if best is some(fit) and fit.lag is some(lag) {
       -distance < lag < distance
         and @correlation_at(first, second, lag) == fit.correlation

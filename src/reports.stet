@@ -184,11 +184,7 @@ fn lag_table(rows: [LagRow]) -> csv.Writer {
   sheet.write_row([
     "first", "second", "leader", "start", "end", "lag_steps", "lag_seconds", "correlation",
   ])
-  for done, row in rows {
-    invariant add_row.calls.size == done
-
-    add_row(edit sheet, row)
-  }
+  for row in rows { add_row(edit sheet, row) }
 
   sheet
 }

@@ -41,7 +41,6 @@ pub fn samples_in(state: State, zone: Str, window: Window) -> Samples {
   spec all = rows.rows_left()
   spec var left = all
   for row in rows {
-    invariant sampler.grid == grid and sampler.start == window.start
     invariant every key: ReadingKey { left.get(key) == _rest.rows_left().get(key) }
 
     // Each step's totals are those of the readings that have been taken from `left`.
@@ -56,14 +55,10 @@ pub fn samples_in(state: State, zone: Str, window: Window) -> Samples {
     spec left = left.without(row.key())
   }
 
+  // Nothing is left, so the totals are those of all the readings.
   prove every key: ReadingKey { left.get(key) is none }
   prove if left.size() > 0 { left.get(left.entry_list()[0].key) is not none }
-  prove left.size() == 0
   prove state.readings_in(zone, window) is some(found) and identical(found, all)
-  prove every step, total in sampler.steps {
-    slot = Slot { grid, start: window.start, step }
-    total.sum == slot.sum(all) and total.count == slot.count(all)
-  }
 
   samples = sampler.samples()
   prove every step, sample in samples {

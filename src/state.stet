@@ -76,10 +76,6 @@ pub fn State.record(edit self, zone: Name, sensor: Name, batch: [Reading]) -> In
   var changed = 0
   for done, reading in batch {
     invariant @has_received(arrivals_of(zone, sensor, batch[..done]), old self)
-    invariant every i in 0..done {
-      @readings.row((zone, batch[i].at, sensor)) == batch[i].humidity
-        or any later in i + 1..done { batch[later].at == batch[i].at }
-    }
 
     key: ReadingKey = (zone, reading.at, sensor)
     if @readings.get(key) == reading.humidity { continue }
@@ -138,6 +134,7 @@ pub fn State.series(
   from: Moment,
   to: Moment,
 ) -> store.Iter<ReadingKey, Humidity, store.OnDisk> {
+  // A longer claim would hide this code from `same_inputs_have_same_readings`, so use a lemma.
   claim not result.has_started
 
   @readings.all().under(zone).from((zone, from)).before((zone, to))

@@ -17,6 +17,8 @@ pub proof fn same_inputs_give_same_answer(
   claim ones == others
 
   same_setup_has_same_pairs(one, other)
+
+  // A pair's fit comes from the settings and its two zones' samples.
   prove every i, pair in one.saved_pairs() { ones[i] == others[i] } by {
     same_inputs_give_same_samples(one, other, pair.first, at)
     same_inputs_give_same_samples(one, other, pair.second, at)
@@ -42,7 +44,6 @@ pub proof fn same_key_means_same_answer(
 
   same_revision_means_same_inputs(earlier, later, second_time)
   if question_for(earlier, first) == question_for(later, second) {
-    prove first == second
     same_inputs_give_same_answer(later, earlier, second_time, fresh, kept)
   }
 }

@@ -12,16 +12,6 @@ pub proof fn batches_add_up(
   require middle.has_received(earlier, start), end.has_received(later, middle)
 
   claim end.has_received(earlier + later, start)
-
-  prove every key: ReadingKey {
-    latest(earlier + later, key) == (latest(later, key) else latest(earlier, key))
-  } by {
-    latest_of_both(earlier, later, key)
-  }
-}
-
-proof fn latest_of_both(earlier: [Arrival], later: [Arrival], key: ReadingKey) {
-  claim latest(earlier + later, key) == (latest(later, key) else latest(earlier, key))
 }
 
 // Whether no reading corrects another.
@@ -53,6 +43,7 @@ pub proof fn order_of_arrival_is_lost(
     every window: Window { one.agrees_on(other, window) }
   }
 
+  // Each order keeps one of the readings for a key, and they all have the same value.
   prove every key: ReadingKey { latest(arrivals, key) == latest(shuffled, key) } by {
     latest_is_one_of_them(arrivals, key)
     latest_is_one_of_them(shuffled, key)

@@ -39,6 +39,7 @@ pub proof fn changes_add_up(first: State, second: State, third: State) {
   claim if second.follows(first) and third.follows(second) { third.follows(first) }
 }
 
+// Whether changes that keep the rules could have led here from an empty store.
 pub spec fn State.follows_the_rules(self) -> Bool { @follows(State {}) }
 
 pub proof fn same_revision_means_same_inputs(earlier: State, later: State, at: Time) {

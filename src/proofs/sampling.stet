@@ -11,6 +11,7 @@ pub proof fn same_inputs_give_same_samples(one: State, other: State, zone: Text,
     ones == others
   }
 
+  // Each step lies inside the window, where both states have the same readings.
   same_inputs_have_same_readings(one, other, zone, window)
   grid = one.tuning.grid()
   if one.readings_in(zone, window) is some(ones)
