@@ -65,24 +65,50 @@ With the largest settings and a reading a minute, a window of 1,000 pairs took 4
 request is stopped after two minutes.
 
 ## What's proved, and what's only tested
-Proved for every input, trusting the library's store:
-- A time's window starts at or before it and ends after it, and no other window has that time.
-- Given two zones' samples, the lag that's found is within the limit, and no lag within the limit
-  correlates better.
-- A positive lag compares the first zone with the second zone later on, and names the first as the
-  leader. No lag is given if it fits as well the other way around.
-- A correlation is Pearson's, cut to six places, and is between -1 and 1 with no clamping.
-- Given a window's lags, a zone is a likely source exactly if it correlates strongly with some
-  neighbor, and leads every neighbor that it does.
-- No route can save a reading without giving its window a new revision, change the map or the
-  settings without giving every window one, or remove a reading.
+The numbers are those of the rules in NOTES.md. A proof covers every input, for the requests that
+get an answer. That a valid request does get one is tested.
 
-Only tested:
-- That no earlier answer is served after a late reading. The new revision is proved, but keeping and
-  finding answers by revision is tested, with races, crashes and disk faults.
-- That an accepted reading is saved, finding a window's readings, averaging them into samples, and
-  passing those and the settings to the proved functions. A script compares the built server's
-  answers and exports with a plain version in Python.
-- That the lag nearest to zero wins a tie, the events, the CSV, and who may use each route.
+Proved:
+- **Windows (1).** A time's window starts at or before it and ends after it, and no other window has
+  that time. An export is given a row for each window that its range touches, once and in order.
+- **Lags (2).** In a window's answer and in an export's rows, a lag is within the grower's
+  `max_lag_steps`, and no lag within that correlates better. Of lags that tie, the nearest to zero
+  wins, and none is given if it fits as well the other way around.
+- **Signs (3).** A positive lag compares the first zone's samples with the second zone's later on,
+  and names the first as the leader. A negative one names the second, and otherwise there's no
+  leader. `lag_seconds` is the same lag.
+- **Correlations (4).** A correlation is Pearson's, cut to six places, and is between -1 and 1 with
+  no clamping. Each sample is the rounded mean of the readings that the store finds in its step, and
+  those are all that zone's own.
+- **Late readings (5).** A window's answer depends only on its own readings, the map and the
+  settings. No route can change one of those without giving the window a new revision. Each request
+  asks the cache for the revision that's saved then, and fills it from the same data. So whatever is
+  saved between two requests, they only share an entry if they should get the same answer.
+- **Sources (6).** A zone is a likely source exactly if it correlates with some neighbor by at least
+  the grower's `min_correlation`, and leads every neighbor that it does.
+- **Readings (7).** A batch is only given a receipt once it's been recorded under the zone, sensor
+  and times that were sent. It changes no other reading, and no route can remove one. Unless one
+  corrects another, the same readings give the same lags and sources, in any order and any batches,
+  however often they're sent.
 
-The ranges of inputs and the limit on pairs are checked at run time.
+The proofs stop at these, which are only tested:
+- **The store.** It's trusted to keep a change once it has replied, and to show it to every later
+  request. Tests crash the server, cut the power and fail the disk.
+- **Finding a window's readings.** That the store's walk misses none in the range is tested at each
+  edge, since the prover doesn't know the order of these keys.
+- **The cache.** It's trusted to return what was put in under the same key, so rules 2, 3, 5 and 6
+  rest on that for a kept answer. Tests race it with late readings and new settings.
+- **What comes in and goes out.** That's reading a request, rounding its humidities to two places,
+  and writing the JSON and the CSV's cells.
+
+Also only tested:
+- That changes to the map and the settings are saved as they were asked for.
+- That windows are counted from 1970, and that swapping two zones only changes the lag's sign.
+- That an answer is kept while nothing changes, the list of readings, the counts in a receipt, the
+  events, and who may use each route.
+
+test/reference.py compares the built server's receipts, answers and exports with a plain version in
+Python, exactly, with many ties, and as the map and the settings change.
+
+Checked at run time: the ranges of inputs, the limit on pairs, and that a pair is two different
+zones in the order of their names.
