@@ -312,6 +312,23 @@ test "an answer is kept until a reading lands in its own window" {
   })
 }
 
+test "a batch that corrects itself changes nothing when it's sent again" {
+  with_server(() => {
+    set_up_leader()
+    sent = [Sent { at: minute(0), humidity: 99 }, Sent { at: minute(0), humidity: 55 }]
+    batch = json.object().put("readings", sent).finish()
+    first = sensor().post("/zones/b/readings", batch)
+    expect is_worked_out(0)
+    dashboard = grower().stream("/events")
+    expect dashboard.next(2s).header("event") == "changed"
+
+    expect sensor().post("/zones/b/readings", batch).body == `{"accepted":2,"changed":0}`
+    expect not is_worked_out(0) and dashboard.read_for(5s).is_empty()
+    expect first.body == `{"accepted":2,"changed":1}`
+    expect get_series("b", 0, 1).json_at("readings.0.humidity") == "55.00"
+  })
+}
+
 test "a kept answer isn't served after the map or the settings change" {
   with_server(() => {
     set_up_leader()
