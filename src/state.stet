@@ -65,6 +65,7 @@ fn State.revise_every_window(edit self) {
 // changed anything, which is none of them when a sensor sends a batch again.
 pub fn State.record(edit self, zone: Name, sensor: Name, batch: [Reading]) -> Int {
   claim @only_adds_readings_to(old self)
+  claim @revises_only_what_differs(old self)
   claim @has_received(arrivals_of(zone, sensor, batch), old self)
 
   // A reading is there afterward, just as it was sent, unless a later one in the batch corrects it.
@@ -240,6 +241,7 @@ pub State is saved_state.Stored {
     // This is what those rules are for. See proofs/revisions.stet.
     if not tx.skips_proof {
       proved require after.follows(before)
+      proved require after.revises_only_what_differs(before)
     }
 
     in_order = neighbors.all_changes(before.neighbors, ((first, second), _, border) => {

@@ -39,6 +39,21 @@ pub proof fn changes_add_up(first: State, second: State, third: State) {
   claim if second.follows(first) and third.follows(second) { third.follows(first) }
 }
 
+// `State.rules` proves the converse too, so no answer is dropped and no event is sent for nothing.
+spec fn State.revises_only_what_differs(self, earlier: State) -> Bool {
+  not @has_same_setup(earlier)
+    or (@setup_revision == earlier.setup_revision
+      and (@last_revision == earlier.last_revision
+        or any key: ReadingKey { @readings.row(key) != earlier.readings.row(key) })
+      and (every start: Moment {
+        @window_revisions.row(start) == earlier.window_revisions.row(start) or any key: ReadingKey {
+          @readings.row(key) != earlier.readings.row(key)
+            and Time.of(key.1) is some(at)
+            and @tuning.grid().window_of(at).start == start
+        }
+      }))
+}
+
 // Whether changes that keep the rules could have led here from an empty store.
 pub spec fn State.follows_the_rules(self) -> Bool { @follows(State {}) }
 

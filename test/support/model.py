@@ -40,12 +40,11 @@ class Model:
         self.ties = collections.Counter()  # how often each rule for ties has decided a lag
 
     def record(self, zone, sensor, batch):
-        """Returns how many of the readings changed anything."""
-        changed = 0
+        """Returns how many of the saved readings are new or different afterward."""
+        before = dict(self.readings[zone])
         for second, value in batch:
-            changed += self.readings[zone].get((sensor, second)) != value
             self.readings[zone][sensor, second] = value
-        return changed
+        return len(self.readings[zone].items() - before.items())
 
     def window_seconds(self):
         return self.settings["step_seconds"] * self.settings["window_steps"]
