@@ -29,8 +29,8 @@
   path with any other name gets 404. A batch that names no sensor is from `main`.
 - A reading's time may be anywhere in the years 1 to 9998, however late it is, or in the future.
 - Humidity is rounded to two places. A reading with the same zone, sensor and time replaces the last
-  one, even in the same batch. If its value is the same too, the window's answer is kept and no
-  event is sent.
+  one, even in the same batch, where only the last can count as `changed`. If a batch leaves a
+  window's readings as they were, its answer is kept, and no event is sent for it.
 - Windows follow one another from the start of 1970 in UTC, and ignore local time.
 - A zone's sample for a step is the mean of all of its sensors' readings in that step, rounded to
   two places, with a half going to the even side. A step with none is left out, and not filled in.

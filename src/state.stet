@@ -74,19 +74,40 @@ pub fn State.record(edit self, zone: Name, sensor: Name, batch: [Reading]) -> In
       or any later in i + 1..batch.size { batch[later].at == reading.at }
   }
 
+  values = last_values(zone, sensor, batch)
   var changed = 0
-  for done, reading in batch {
-    invariant @has_received(arrivals_of(zone, sensor, batch[..done]), old self)
+  for key, humidity in values {
+    invariant every other: ReadingKey {
+      is_done = values.has(other) and not _rest.has(other)
+      @readings.row(other)
+        == if is_done { values.get(other) } else { (old self).readings.row(other) }
+    }
 
-    key: ReadingKey = (zone, reading.at, sensor)
-    if @readings.get(key) == reading.humidity { continue }
-    @readings.put(key, reading.humidity)
+    invariant @revises_only_what_differs(old self)
+
+    if @readings.get(key) == humidity { continue }
+    @readings.put(key, humidity)
     @last_revision += 1
-    @window_revisions.put(@tuning.grid().window_of(reading.at).start, @last_revision)
+    @window_revisions.put(@tuning.grid().window_of(key.1).start, @last_revision)
     changed += 1
   }
 
   changed
+}
+
+// A batch's last value for each key. One that the batch itself corrects is never saved.
+fn last_values(zone: Name, sensor: Name, batch: [Reading]) -> Map<ReadingKey, Humidity> {
+  claim every key: ReadingKey {
+    result.get(key) == latest(arrivals_of(zone, sensor, batch), key)
+  }
+
+  claim every key, _ in result { Time.of(key.1) is not none }
+  claim every i, reading in batch {
+    result.get((zone, reading.at, sensor)) == reading.humidity
+      or any later in i + 1..batch.size { batch[later].at == reading.at }
+  }
+
+  Map.of(batch, reading => ((zone, reading.at, sensor), reading.humidity))
 }
 
 // A reading as the server receives it.
