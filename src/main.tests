@@ -259,6 +259,26 @@ test "any time that a reading may have has a window" {
   })
 }
 
+// A sensor whose clock isn't set may send the first of these.
+test "the first and last windows can be read by the start and end that a dashboard is given" {
+  with_server(() => {
+    retune(each(`{"window_steps":100}`, `{"window_steps":1440,"step_seconds":3600}`))
+    connect("a", "b")
+    at = each("0001-01-01T00:00:00Z", "9998-12-31T23:59:59.999999Z")
+    batch = "\{\"readings\":[\{\"at\":\"{at}\",\"humidity\":50}]}"
+    expect sensor().post("/zones/a/readings", batch).status() == 200
+
+    changes = changes_after("2")
+    (from, to) = (changes.text_at("windows.0.start"), changes.text_at("windows.0.end"))
+    answer = grower().get("/windows/{from}")
+    expect answer.status() == 200 and answer.int_at("revision") == 3
+    listed = grower().get("/zones/a/readings?from={from}&to={to}")
+    expect listed.status() == 200 and listed.int_at("readings.size") == 1
+    expect rows_of(grower().get("/neighbors/a/b/lags.csv?from={from}&to={to}"))[1..]
+      == ["a,b,,{from},{to},,,"]
+  })
+}
+
 fn revisions() -> List<Int> { [0, 12].map(start => window_at(start).int_at("revision")) }
 
 test "a window's revision rises with its own readings, the map and the settings" {
