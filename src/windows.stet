@@ -1,5 +1,5 @@
 // How time is cut into windows, and each window into sample steps.
-import ./series { Humidity, Time }
+import ./series { Humidity, Reading, Time }
 
 // These limits keep the work for one window to seconds.
 pub const max_window_steps = 1_440
@@ -28,6 +28,12 @@ pub fn Grid.window_of(self, at: Time) -> Window {
 // Windows never overlap, so the one that `window_of` gives is the only one that has that time.
 pub proof fn each_time_has_one_window(grid: Grid, at: Time, other: Time) {
   claim grid.window_of(other).contains(at) == (grid.window_of(other) == grid.window_of(at))
+}
+
+// A dashboard is told of a reading by its window's start and end, and the routes take a `Time`.
+pub proof fn a_readings_window_can_be_asked_for(grid: Grid, reading: Reading) {
+  spec window = grid.window_of(reading.at)
+  claim Time.of(window.start) is not none and Time.of(window.end) is not none
 }
 
 pub spec fn Grid.window_micros(self) -> Int { @step_seconds * @window_steps * 1_000_000 }
