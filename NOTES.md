@@ -27,7 +27,8 @@
 ## Other rules
 - A zone's or a sensor's name is 1 to 64 of a-z, 0-9, - and _. A zone needn't be created first, and a
   path with any other name gets 404. A batch that names no sensor is from `main`.
-- A reading's time may be anywhere in the years 1 to 9998, however late it is, or in the future.
+- A reading's time may be anywhere in the years 1 to 9998, however late it is, or in the future. A
+  time that's asked about may be up to 60 days outside those years, as a window's start or end can.
 - Humidity is rounded to two places. A reading with the same zone, sensor and time replaces the last
   one, even in the same batch, where only the last can count as `changed`. If a batch leaves a
   window's readings as they were, its answer is kept, and no event is sent for it.

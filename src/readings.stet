@@ -3,7 +3,7 @@ import error
 import json { Json }
 import server/http { Request, Response, SignedIn, Staff }
 import server/verbs { Verbs }
-import ./series { Humidity, Name, Percent, Reading, Time }
+import ./series { Humidity, Name, Percent, Reading, ReadingTime, Time }
 import ./state { database, State }
 
 pub fn add_routes(edit router: http.Router<Text>) {
@@ -23,7 +23,7 @@ fn to_humidity(measured: Measured) -> Humidity {
   Humidity.of(rounded) else panic("rounding keeps a number from 0 to 100")
 }
 
-data NewReading is Json { at: Time, humidity: Measured }
+data NewReading is Json { at: ReadingTime, humidity: Measured }
 
 type NewReadings = List<NewReading> where it.size <= 5_000, "can have at most 5,000 readings"
 

@@ -18,7 +18,16 @@ test "a time before 1970 is in the window that starts before it" {
 
 test "the longest windows of the first and last times can be written" {
   longest = Grid { step_seconds: 3_600, window_steps: max_window_steps }
-  window = longest.window_of(at(each("0001-01-01T00:00:00Z", "9998-12-31T23:59:59.999999Z")))
+  window = longest.window_of(
+    at(
+      each(
+        "0000-11-02T00:00:00Z",
+        "0001-01-01T00:00:00Z",
+        "9998-12-31T23:59:59.999999Z",
+        "9999-03-01T23:59:59.999999Z",
+      )
+    )
+  )
   for edge in [window.start, window.end] { expect time.parse(time.format(edge)) == edge }
 }
 
@@ -53,6 +62,8 @@ test "a range has each window that it touches, up to a limit" {
   expect starts_between("2027-01-07T09:30:00Z", "2027-01-07T09:30:00Z") == []
   expect starts_between("9998-12-31T23:00:00Z", "9998-12-31T23:59:59Z")
     == [at("9998-12-31T23:00:00Z")]
+  expect starts_between("9999-03-01T23:00:00Z", "9999-03-01T23:59:59Z")
+    == [at("9999-03-01T23:00:00Z")]
 }
 
 test "the longest range that's allowed has just as many windows as the limit" {
