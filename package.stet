@@ -9,3 +9,5 @@ limits src/main.stet
   // The cache trusts its caller to put all that an answer depends on in the key.
   only src/answers may use cached.any_answer
   nobody may use saved_state.Tx.skip_proof
+  // These would discard a change that the claims take to be saved, and still reply that it was.
+  nobody may use saved_state.Tx.rollback, saved_state.Tx.dry_run

@@ -2,9 +2,10 @@
 import error
 import json { Json }
 import server/http { Request, Response, SignedIn, Staff }
+import server/saved_state
 import server/verbs { Verbs }
 import ./series { Humidity, Name, Percent, Reading, ReadingTime, Time }
-import ./state { database, State }
+import ./state { arrivals_of, database, State }
 
 pub fn add_routes(edit router: http.Router<Text>) {
   // A sensor may not wait for the reply, so its readings are saved even if it has hung up.
@@ -41,10 +42,18 @@ fn add(caller: SignedIn<Text>, request: Request, zone: Name, batch: Batch) -> Re
       }
   }
 
-  claim before http.json_of(_, _) { State.record called }
+  claim if succeeds {
+    any saved_state.Database<State>.write returned reply { identical(reply, result) }
+  }
 
   readings = batch.readings.map(new => Reading { at: new.at, humidity: to_humidity(new.humidity) })
   database.write(request, caller, (state, _) => {
+    // However it replies, the batch is in the state that's saved.
+    claim if succeeds { State.record called }
+    claim if succeeds {
+      state.has_received(arrivals_of(zone, batch.sensor, readings), old state)
+    }
+
     changed = state.record(zone, batch.sensor, readings)
     http.json_of(200, Receipt { accepted: readings.size, changed })
   })
