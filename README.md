@@ -90,6 +90,9 @@ Proved:
   and times that were sent. It changes no other reading, and no route can remove one. Unless one
   corrects another, the same readings give the same lags and sources, in any order and any batches,
   however often they're sent.
+- **The map and the settings.** If a request to add or remove a pair succeeds, that's done,
+  whichever zone it names first, and no other pair changes. If a patch of the settings does, those
+  that are saved are the earlier ones with that patch applied.
 
 The proofs stop at these, which are only tested:
 - **The store.** It's trusted to keep a change once it has replied, and to show it to every later
@@ -98,11 +101,10 @@ The proofs stop at these, which are only tested:
   edge, since the prover doesn't know the order of these keys.
 - **The cache.** It's trusted to return what was put in under the same key, so rules 2, 3, 5 and 6
   rest on that for a kept answer. Tests race it with late readings and new settings.
-- **What comes in and goes out.** That's reading a request, rounding its humidities to two places,
-  and writing the JSON and the CSV's cells.
+- **What comes in and goes out.** That's reading a request or a patch, rounding its humidities
+  to two places, and writing the JSON and the CSV's cells.
 
 Also only tested:
-- That changes to the map and the settings are saved as they were asked for.
 - That windows are counted from 1970, and that swapping two zones only changes the lag's sign.
 - That an answer is kept while nothing changes, the list of readings, the counts in a receipt, the
   events, and who may use each route.

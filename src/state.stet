@@ -201,6 +201,11 @@ pub fn State.pairs(self) -> List<Pair> {
   @neighbors.all().keys().map(((first, second)) => Pair { first, second })
 }
 
+// Whether the map has this pair, with its zones in this order.
+pub spec fn State.lists(self, pair: Pair) -> Bool {
+  @neighbors.row((pair.first, pair.second)) is not none
+}
+
 pub fn State.are_neighbors(self, pair: Pair) -> Bool { @neighbors.has(border_key(pair)) }
 
 pub fn State.add_neighbors(edit self, pair: Pair) {
