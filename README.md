@@ -70,7 +70,9 @@ get an answer. That a valid request does get one is tested.
 
 Proved:
 - **Windows (1).** A time's window starts at or before it and ends after it, and no other window has
-  that time. An export is given a row for each window that its range touches, once and in order.
+  that time. Windows are counted from 1970, and the start and the end of a reading's window are
+  times that can be asked about. An export is given a row for each window that its range touches,
+  once and in order.
 - **Lags (2).** In a window's answer and in an export's rows, a lag is within the grower's
   `max_lag_steps`, and no lag within that correlates better. Of lags that tie, the nearest to zero
   wins, and none is given if it fits as well the other way around.
@@ -105,7 +107,7 @@ The proofs stop at these, which are only tested:
   to two places, and writing the JSON and the CSV's cells.
 
 Also only tested:
-- That windows are counted from 1970, and that swapping two zones only changes the lag's sign.
+- That swapping two zones only changes the lag's sign.
 - That an answer is kept while nothing changes, the list of readings, the counts in a receipt, the
   events, and who may use each route.
 

@@ -19,6 +19,7 @@ pub fn Grid.window_of(self, at: Time) -> Window {
   claim never panics
   claim result.start <= at < result.end
   claim result.end.micros() - result.start.micros() == @step_seconds * @window_steps * 1_000_000
+  claim result.start.micros() % @window_micros() == 0
 
   length = @window_seconds()
   start = at.seconds().floor_div(length) * length
