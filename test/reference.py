@@ -21,9 +21,20 @@ class Both:
 
     def __init__(self, server):
         self.server, self.model = server, Model()
+        self.seen = 0  # the last revision that a dashboard has heard of
+
+    def check_changes(self, everything=False, starts=()):
+        """A dashboard is told of just what the last request changed."""
+        changes = self.server.json("GET", f"/changes?after={self.seen}")
+        assert changes["all"] == everything and not changes["more"], changes
+        told = sorted((window["start"], window["end"]) for window in changes["windows"])
+        assert told == [tuple(self.model.edges(start).values()) for start in sorted(starts)], changes
+        assert (changes["revision"] != self.seen) == bool(everything or starts), changes
+        self.seen = changes["revision"]
 
     def retune(self, **settings):
         self.server.json("PATCH", "/settings", settings)
+        self.check_changes(everything=self.model.settings | settings != self.model.settings)
         self.model.settings.update(settings)
 
     def toggle(self, first, second):
@@ -31,13 +42,15 @@ class Both:
         method = "DELETE" if pair in self.model.pairs else "PUT"
         self.server.call(method, f"/neighbors/{first}/{second}")
         self.model.pairs ^= {pair}
+        self.check_changes(everything=True)
 
     def post(self, zone, sensor, batch):
         readings = [{"at": timestamp(second), "humidity": value / 100} for second, value in batch]
         body = {"sensor": sensor, "readings": readings}
         receipt = self.server.json("POST", f"/zones/{zone}/readings", body)
         changed = self.model.record(zone, sensor, batch)
-        assert receipt == {"accepted": len(batch), "changed": changed}
+        assert receipt == {"accepted": len(batch), "changed": len(changed)}
+        self.check_changes(starts={self.model.start_of(second) for second in changed})
 
     def check_window(self, second):
         reply = self.server.call("GET", f"/windows/{timestamp(second)}")
@@ -77,9 +90,12 @@ def check_noisy_damp(both):
     for turn in range(300):
         zone, sensor = random.choice("abcde"), random.choice(["north", "south"])
         seconds = [random.randrange(-window, 2 * window, 10) for _ in range(8)]
-        both.post(zone, sensor, [(second, measure(zone, second)) for second in seconds])
+        batch = [(second, measure(zone, second)) for second in seconds]
+        both.post(zone, sensor, batch)
         if turn == 150:
             both.server.kill_and_restart()
+        if turn % 3 == 0:
+            both.post(zone, sensor, batch)  # as when the first reply was lost
         answers = [both.check_window(i * window + random.randrange(window)) for i in (-1, 0, 1)]
 
     for answer in answers:

@@ -40,11 +40,11 @@ class Model:
         self.ties = collections.Counter()  # how often each rule for ties has decided a lag
 
     def record(self, zone, sensor, batch):
-        """Returns how many of the saved readings are new or different afterward."""
+        """Returns the time of each saved reading that's new or different afterward."""
         before = dict(self.readings[zone])
         for second, value in batch:
             self.readings[zone][sensor, second] = value
-        return len(self.readings[zone].items() - before.items())
+        return [second for (_, second), _ in self.readings[zone].items() - before.items()]
 
     def window_seconds(self):
         return self.settings["step_seconds"] * self.settings["window_steps"]
