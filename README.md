@@ -100,7 +100,7 @@ The proofs stop at these, which are only tested:
 - **The store.** It's trusted to keep a change once it has replied, and to show it to every later
   request. Tests crash the server, cut the power and fail the disk.
 - **Finding a window's readings.** That the store's walk misses none in the range is tested at each
-  edge, since the prover doesn't know the order of these keys.
+  edge, and on a year of readings after a crash. The prover doesn't know the order of these keys.
 - **The cache.** It's trusted to return what was put in under the same key, so rules 2, 3, 5 and 6
   rest on that for a kept answer. Tests race it with late readings and new settings.
 - **What comes in and goes out.** That's reading a request or a patch, rounding its humidities

@@ -4,6 +4,7 @@ import itertools
 import random
 from concurrent.futures import ThreadPoolExecutor
 
+from support.model import shown
 from support.server import Server, timestamp
 
 LARGEST_BATCH = 5_000
@@ -23,12 +24,29 @@ def noise(count):
     return [random.uniform(0, 100) for _ in range(count)]
 
 
+def check_series(server, zone, values, since, until):
+    """Lists a range of minutes a page at a time, and expects each of its readings once."""
+    path = f"/zones/{zone}/readings?from={timestamp(60 * since)}&to={timestamp(60 * until)}"
+    listed, cursor = [], ""
+    while cursor is not None:
+        page = server.json("GET", f"{path}&limit=5000&cursor={cursor}")
+        listed += [(reading["at"], reading["humidity"]) for reading in page["readings"]]
+        cursor = page["next"]
+    assert [at for at, _ in listed] == [shown(60 * minute) for minute in range(since, until)]
+    assert all(abs(saved - sent) < 0.0051 for (_, saved), sent in zip(listed, values[since:]))
+
+
 def check_export(server, window_steps, lag):
     """Exports 3,000 full windows, in which one zone follows the other by `lag` steps."""
     minutes = 3_000 * window_steps
     damp = noise(minutes + lag)
     post_minutes(server, "ahead", damp[lag:])
     post_minutes(server, "behind", damp[:minutes])
+
+    # By now most of them are in the store's files, where the walk over a range isn't proved.
+    server.kill_and_restart()
+    check_series(server, "ahead", damp[lag:], 1, minutes - 1)
+
     server.call("PUT", "/neighbors/ahead/behind")
     period = f"from={timestamp(0)}&to={timestamp(60 * minutes)}"
     rows = server.call("GET", f"/neighbors/ahead/behind/lags.csv?{period}").splitlines()[1:]
