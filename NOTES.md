@@ -12,7 +12,17 @@
   that the data doesn't show.
 - **Who may call?** The spec doesn't say. One server is for one business, whose growers share all of
   its zones. Callers need a token, and a sensor's can only post readings.
-- **How long are readings kept?** For good. A wrong one can be corrected, but not deleted.
+- **How long are readings kept?** For good. A wrong one can be corrected, but not deleted. Any
+  sensor's token can correct any zone's readings, and nothing limits how many it stores.
+- **Should dashboards notice a restore from a backup?** The spec has no backups, and today they
+  have to be reloaded after one. Revisions go back with the data, and once new readings have taken
+  them past a dashboard's `after`, `/changes` leaves out the windows that were rolled back or that
+  changed first. The alternative is to say `all` after every restart, which needs a mark of the
+  server's start in `after`.
+- **Is it all right to refuse slow requests under load?** With the largest settings, a window or an
+  export takes seconds, even one with no readings. Four of those for each caller can run on a core,
+  and more get 429. Dashboards only share the work if no reading came between their requests. The
+  alternatives are a queue, or keeping each pair's answer apart.
 
 ## Rules that must always hold
 1. Every timestamp belongs to exactly one window, which starts at or before it and ends after it.
@@ -42,6 +52,10 @@
   shows its lag and its `leader`.
 - A window lists each pair with its zones in the order of their names, so bay-10 is before bay-2. An
   export has them in the order of its path.
+- An export puts a ' before a zone's name that a spreadsheet would take for a number or a formula,
+  such as 3-4, 007 or -a. A name such as mar12 is left as it is, and may be shown as a date.
+- A list of readings starts from its first page if it's given a `cursor` that isn't its own.
+- One grower's token can have 100 event streams open, and the next gets 429.
 - A window that hasn't ended has an answer too, from its readings so far.
 - A request that's already running when a reading is accepted may get the answer from before it.
 - An event means that some window's answer may have changed. It's sent without working that out, and

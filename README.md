@@ -62,7 +62,7 @@ range includes `from` but not `to`. An error is `{"error": code, "message": text
 
 With the largest settings and a reading a minute, a window of 1,000 pairs took 4 s to work out and
 1 ms to serve again, and an export of 3,000 windows took 16 s. More readings take longer, and a
-request is stopped after two minutes.
+request is stopped after two minutes. If too many slow ones run at once, the rest get 429.
 
 ## What's proved, and what's only tested
 The numbers are those of the rules in NOTES.md. A proof covers every input, for the requests that
@@ -86,6 +86,7 @@ Proved:
   settings. No route can change one of those without giving the window a new revision. Each request
   asks the cache for the revision that's saved then, and fills it from the same data. So whatever is
   saved between two requests, they only share an entry if they should get the same answer.
+  A change only gives a window a new revision if one of those three is different afterward.
 - **Sources (6).** A zone is a likely source exactly if it correlates with some neighbor by at least
   the grower's `min_correlation`, and leads every neighbor that it does.
 - **Readings (7).** A batch is only given a receipt once it's been recorded under the zone, sensor
@@ -108,8 +109,8 @@ The proofs stop at these, which are only tested:
 
 Also only tested:
 - That swapping two zones only changes the lag's sign.
-- That an answer is kept while nothing changes, the list of readings, the counts in a receipt, the
-  events, and who may use each route.
+- That an answer is kept while its revision stays the same, the list of readings, the counts in a
+  receipt, the events, and who may use each route.
 
 test/reference.py compares the built server's receipts, answers, exports and lists of changed windows
 with a plain version in Python, exactly, with many ties, and as the map and the settings change.
