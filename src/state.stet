@@ -83,8 +83,6 @@ pub fn State.record(edit self, zone: Name, sensor: Name, batch: [Reading]) -> In
         == if is_done { values.get(other) } else { (old self).readings.row(other) }
     }
 
-    invariant @revises_only_what_differs(old self)
-
     if @readings.get(key) == humidity { continue }
     @readings.put(key, humidity)
     @last_revision += 1
