@@ -112,8 +112,9 @@ Also only tested:
 - That an answer is kept while its revision stays the same, the list of readings, the counts in a
   receipt, the events, and who may use each route.
 
-test/reference.py compares the built server's receipts, answers, exports and lists of changed windows
-with a plain version in Python, exactly, with many ties, and as the map and the settings change.
+test/reference.py compares the built server's receipts, answers, exports and lists of changed
+windows with a plain version in Python, exactly, with many ties, and as the map and the settings
+change.
 
 Checked at run time: the ranges of inputs, the limit on pairs, and that a pair is two different
 zones in the order of their names.

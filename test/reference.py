@@ -28,7 +28,8 @@ class Both:
         changes = self.server.json("GET", f"/changes?after={self.seen}")
         assert changes["all"] == everything and not changes["more"], changes
         told = sorted((window["start"], window["end"]) for window in changes["windows"])
-        assert told == [tuple(self.model.edges(start).values()) for start in sorted(starts)], changes
+        expected = [tuple(self.model.edges(start).values()) for start in sorted(starts)]
+        assert told == expected, (told, expected)
         assert (changes["revision"] != self.seen) == bool(everything or starts), changes
         self.seen = changes["revision"]
 
