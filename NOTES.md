@@ -1,28 +1,9 @@
 # Notes
 
 ## Open questions about the spec
-- **What does "consistently leads its neighbors" mean?** It's decided for each window, since a late
-  reading can only change its own. A likely source leads every neighbor that it correlates strongly
-  with, and there has to be at least one. A neighbor that the damp never reached doesn't count
-  against it. Two neighbors that turn damp in the same step keep each other from being marked.
-- **What does "correlate best" mean?** The highest Pearson correlation, and not the largest in
-  size, because a bay that dries as another gets damp isn't catching its damp.
-- **What if two lags correlate equally well?** The one nearer to zero wins. If it's the same lag in
-  both directions, the correlation is reported with no lag, since either sign would name a leader
-  that the data doesn't show.
-- **Who may call?** The spec doesn't say. One server is for one business, whose growers share all of
-  its zones. Callers need a token, and a sensor's can only post readings.
-- **How long are readings kept?** For good. A wrong one can be corrected, but not deleted. Any
-  sensor's token can correct any zone's readings, and nothing limits how many it stores.
-- **Should dashboards notice a restore from a backup?** The spec has no backups, and today they
-  have to be reloaded after one. Revisions go back with the data, and once new readings have taken
-  them past a dashboard's `after`, `/changes` leaves out the windows that were rolled back or that
-  changed first. The alternative is to say `all` after every restart, which needs a mark of the
-  server's start in `after`.
-- **Is it all right to refuse slow requests under load?** With the largest settings, a window or an
-  export takes seconds, even one with no readings. Four of those for each caller can run on a core,
-  and more get 429. Dashboards only share the work if no reading came between their requests. The
-  alternatives are a queue, or keeping each pair's answer apart.
+- **Should dashboards notice the upgrade that brought `min_gain`?** Earlier data gets 0.3, which can
+  take a likely source from a past window, but its revisions stay as they were. So `/changes` lists
+  nothing, and a dashboard has to be reloaded, as after a restore, unless a setting is changed.
 
 ## Rules that must always hold
 1. Every timestamp belongs to exactly one window, which starts at or before it and ends after it.
@@ -30,11 +11,19 @@
 3. A positive lag always means that the first zone leads.
 4. A reported correlation lies between minus one and one.
 5. Once a late reading is accepted, nobody who asks is given an earlier answer for its window.
-6. A zone is marked as a likely source only if it leads a neighbor, and no neighbor leads it.
+6. A zone is marked as a likely source only if it clearly leads a neighbor, and none leads it.
 7. An accepted reading is never lost, and the order in which readings arrive doesn't change an
    answer, unless one corrects another.
+8. A report is exactly the count of its windows' own answers, all as of one moment, which is after
+   every change that was accepted before it was asked for.
+9. With `min_gain` 0, a likely source is any zone that correlates strongly with some neighbor, and
+   leads every neighbor that it does. Raising `min_gain` never adds one.
+10. A typical lag is one that a window in the range reports for that pair.
 
 ## Other rules
+- One server is for one business, whose growers share all of its zones. Any sensor's token can post
+  or correct any zone's readings.
+- Readings are kept for good, and nothing limits how many. A wrong one can't be deleted.
 - A zone's or a sensor's name is 1 to 64 of a-z, 0-9, - and _. A zone needn't be created first, and a
   path with any other name gets 404. A batch that names no sensor is from `main`.
 - A reading's time may be anywhere in the years 1 to 9998, however late it is, or in the future. A
@@ -47,9 +36,22 @@
   two places, with a half going to the even side. A step with none is left out, and not filled in.
 - A window's answer uses only its own readings, so a longer lag has fewer samples to line up.
 - A pair's lag and correlation are null if no lag has enough samples that vary in both zones.
-- Correlations are compared as they're reported, at six places.
-- In rule 6, only a correlation of at least `min_correlation` counts as leading. A weaker pair still
-  shows its lag and its `leader`.
+- The best correlation is the highest Pearson's, and not the largest in size, because a bay that
+  dries as another gets damp isn't catching its damp.
+- Correlations are compared as they're reported, at six places. Of lags that tie, the nearer to zero
+  wins. If it's the same lag in both directions, the correlation is reported with no lag.
+- In rules 6 and 9, only a correlation of at least `min_correlation` is strong, or counts as
+  leading. A weaker pair still shows its lag and its `leader`.
+- A pair is `clear` if it has a leader, is strong, and its `correlation - zero_lag_correlation` is
+  at least `min_gain * (1 - zero_lag_correlation)`, with nothing rounded. With no correlation at lag
+  0, that last test only passes if `min_gain` is 0.
+- A strong pair that isn't clear still counts against a zone that doesn't lead it. So two neighbors
+  that turn damp in the same step keep each other from being likely sources.
+- A report's consistent source is a likely source in at least 3 windows, and in at least three times
+  as many as it's clearly led in. A window counts once, however many neighbors lead the zone in it.
+- A typical lag is the median of the clear lags in the direction that led more often, or the nearer
+  to zero of two middle ones. With `min_gain` 0, a window can count as both led and `unjudged`.
+- A report has at most 3,000 windows, even with no pairs, and at most 15,000 windows times pairs.
 - A window lists each pair with its zones in the order of their names, so bay-10 is before bay-2. An
   export has them in the order of its path.
 - An export puts a ' before a zone's name that a spreadsheet would take for a number or a formula,
@@ -61,3 +63,7 @@
 - An event means that some window's answer may have changed. It's sent without working that out, and
   several changes may share one. `/changes` says `all` after a change to the map or the settings, and
   if `after` is missing or hasn't been reached.
+- Dashboards have to be reloaded after a restore from a backup. Revisions go back with the data, so
+  `/changes` can then leave out windows.
+- Four slow requests for each caller can run on a core, and more get 429. With the largest settings,
+  even a window with no readings is slow. Dashboards only share its work if no reading came between.
