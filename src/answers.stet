@@ -21,7 +21,11 @@ pub spec fn link_for(state: State, window: Window, pair: Pair) -> Link? {
     min_overlap: state.tuning.min_overlap_steps,
   }
 
-  Link { pair, fit: search.best_fit(first, second) }
+  Link {
+    pair,
+    fit: search.best_fit(first, second),
+    zero_lag_correlation: search.correlation_at(first, second, 0),
+  }
 }
 
 pub fn work_out(state: State, window: Window, pairs: [Pair]) -> List<Link> {
@@ -41,7 +45,15 @@ pub fn work_out(state: State, window: Window, pairs: [Pair]) -> List<Link> {
   }
 
   search = state.tuning.search()
-  pairs.map(pair => Link { pair, fit: search.best_fit(samples[pair.first], samples[pair.second]) })
+  pairs.map(pair => {
+    first = samples[pair.first]
+    second = samples[pair.second]
+    Link {
+      pair,
+      fit: search.best_fit(first, second),
+      zero_lag_correlation: search.correlation_at(first, second, 0),
+    }
+  })
 }
 
 // Whether these are the links that the saved data gives for each pair on the map.

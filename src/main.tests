@@ -208,11 +208,11 @@ test "damp that spreads from the middle bay is traced to it" {
     expect answer.text_at("start") == "2027-01-01T00:12:00.000Z"
     expect answer.text_at("end") == "2027-01-01T00:24:00.000Z"
     expect answer.json_at("pairs.0")
-      == `{"first":"a","second":"b","lag_steps":-2,"lag_seconds":-120,"correlation":1.000000,"leader":"b"}`
+      == `{"first":"a","second":"b","lag_steps":-2,"lag_seconds":-120,"correlation":1.000000,"leader":"b","zero_lag_correlation":0.204081}`
     expect answer.json_at("pairs.1")
-      == `{"first":"b","second":"c","lag_steps":1,"lag_seconds":60,"correlation":1.000000,"leader":"b"}`
+      == `{"first":"b","second":"c","lag_steps":1,"lag_seconds":60,"correlation":1.000000,"leader":"b","zero_lag_correlation":0.730612}`
     expect answer.json_at("pairs.2")
-      == `{"first":"c","second":"d","lag_steps":null,"lag_seconds":null,"correlation":null,"leader":null}`
+      == `{"first":"c","second":"d","lag_steps":null,"lag_seconds":null,"correlation":null,"leader":null,"zero_lag_correlation":null}`
     expect answer.json_at("likely_sources") == `["b"]`
 
     for outside in [11, 24] {
@@ -230,7 +230,7 @@ test "two zones that take turns have a correlation but no leader, even from a ke
     for _ in 0..2 {
       answer = window_at(0)
       expect answer.json_at("pairs.0")
-        == `{"first":"a","second":"b","lag_steps":null,"lag_seconds":null,"correlation":1.000000,"leader":null}`
+        == `{"first":"a","second":"b","lag_steps":null,"lag_seconds":null,"correlation":1.000000,"leader":null,"zero_lag_correlation":-1.000000}`
       expect answer.json_at("likely_sources") == "[]"
     }
   })
@@ -275,7 +275,7 @@ test "the first and last windows can be read by the start and end that a dashboa
     listed = grower().get("/zones/a/readings?from={from}&to={to}")
     expect listed.status() == 200 and listed.int_at("readings.size") == 1
     expect rows_of(grower().get("/neighbors/a/b/lags.csv?from={from}&to={to}"))[1..]
-      == ["a,b,,{from},{to},,,"]
+      == ["a,b,,{from},{to},,,,"]
   })
 }
 
@@ -421,7 +421,7 @@ test "a window's parts may arrive at once and in any order, while it's being rea
     })
 
     expect window_at(0).json_at("pairs.0")
-      == `{"first":"a","second":"b","lag_steps":2,"lag_seconds":120,"correlation":1.000000,"leader":"a"}`
+      == `{"first":"a","second":"b","lag_steps":2,"lag_seconds":120,"correlation":1.000000,"leader":"a","zero_lag_correlation":0.204081}`
   })
 }
 
@@ -539,16 +539,16 @@ test "a pair's lags are exported with a row for each window, in the order that t
     expect sheet.header("content-disposition").contains("lags.a.b.csv")
     expect sheet.body.starts_with("\u{feff}")  // Excel needs this mark.
     expect rows_of(sheet) == [
-      "first,second,leader,start,end,lag_steps,lag_seconds,correlation",
-      "a,b,a,2027-01-01T00:00:00.000Z,2027-01-01T00:12:00.000Z,2,120,1.000000",
-      "a,b,,2027-01-01T00:12:00.000Z,2027-01-01T00:24:00.000Z,,,",
+      "first,second,leader,start,end,lag_steps,lag_seconds,correlation,zero_lag_correlation",
+      "a,b,a,2027-01-01T00:00:00.000Z,2027-01-01T00:12:00.000Z,2,120,1.000000,0.204081",
+      "a,b,,2027-01-01T00:12:00.000Z,2027-01-01T00:24:00.000Z,,,,",
     ]
 
     expect rows_of(export("b", "a", 0, 12))[1]
-      == "b,a,a,2027-01-01T00:00:00.000Z,2027-01-01T00:12:00.000Z,-2,-120,1.000000"
+      == "b,a,a,2027-01-01T00:00:00.000Z,2027-01-01T00:12:00.000Z,-2,-120,1.000000,0.204081"
 
     _ = post_series("b", 0, spell_at(3))
-    expect rows_of(export("a", "b", 0, 12))[1].ends_with(",-1,-60,1.000000")
+    expect rows_of(export("a", "b", 0, 12))[1].ends_with(",-1,-60,1.000000,0.730612")
   })
 }
 

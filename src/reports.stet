@@ -28,6 +28,7 @@ data LagView {
   lag_seconds: Int?,
   correlation: Correlation?,
   leader: Text?,
+  zero_lag_correlation: Correlation?,
 }
 
 LagView is Json { writes_null = true }
@@ -36,6 +37,7 @@ fn lag_view(link: Link, step_seconds: StepSeconds) -> LagView {
   // The sign that's sent is the one that was found, and it agrees with the leader that's named.
   claim result.first == link.pair.first and result.second == link.pair.second
   claim result.lag_steps == link.fit?.lag and result.correlation == link.fit?.correlation
+  claim result.zero_lag_correlation == link.zero_lag_correlation
   claim if result.lag_steps is some(lag) and lag > 0 { result.leader == result.first }
   claim if result.lag_steps is some(lag) and lag < 0 { result.leader == result.second }
   claim if result.lag_steps is none | some(0) { result.leader is none }
@@ -53,6 +55,7 @@ fn lag_view(link: Link, step_seconds: StepSeconds) -> LagView {
     lag_seconds: link.fit?.lag.map(lag => lag * step_seconds),
     correlation: link.fit?.correlation,
     leader: link.leader(),
+    zero_lag_correlation: link.zero_lag_correlation,
   }
 }
 
@@ -183,6 +186,7 @@ fn lag_table(rows: [LagRow]) -> csv.Writer {
   var sheet = csv.Writer.for_people(',', [:words, :words, :words])
   sheet.write_row([
     "first", "second", "leader", "start", "end", "lag_steps", "lag_seconds", "correlation",
+    "zero_lag_correlation",
   ])
   for row in rows { add_row(edit sheet, row) }
 
@@ -200,5 +204,6 @@ fn add_row(edit sheet: csv.Writer, row: LagRow) {
     lag.lag_steps.map(steps => "{steps}") else "",
     lag.lag_seconds.map(seconds => "{seconds}") else "",
     lag.correlation.map(correlation => "{correlation}") else "",
+    lag.zero_lag_correlation.map(correlation => "{correlation}") else "",
   ])
 }

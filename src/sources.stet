@@ -4,8 +4,8 @@ import ./correlation { Correlation }
 import ./lags { Fit }
 import ./series { Pair }
 
-// Two neighbors, and their best fit in a window if they have one.
-pub data Link is Json { pair: Pair, fit: Fit? }
+// Two neighbors, their best fit in a window, and how well they correlate there with no lag.
+pub data Link is Json { pair: Pair, fit: Fit?, zero_lag_correlation: Correlation? }
 
 pub fn Link.leader(self) -> Str? {
   claim result == match @fit?.lag {

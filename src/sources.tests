@@ -1,5 +1,5 @@
 fn link(first: Str, second: Str, lag: Int?, correlation: Correlation = 0.9) -> Link {
-  Link { pair: Pair { first, second }, fit: Fit { lag, correlation } }
+  Link { pair: Pair { first, second }, fit: Fit { lag, correlation }, zero_lag_correlation: 0 }
 }
 
 fn sources(links: [Link]) -> List<Text> { likely_sources(links, 0.7) }
@@ -14,7 +14,7 @@ test "damp can start in two places" {
 }
 
 test "a weak or missing correlation counts neither for a zone nor against it" {
-  silent = Link { pair: Pair { first: "b", second: "d" }, fit: none }
+  silent = Link { pair: Pair { first: "b", second: "d" }, fit: none, zero_lag_correlation: none }
   expect sources([link("a", "b", 2, 0.699999), link("b", "c", 1, 0.7), silent]) == ["b"]
 }
 

@@ -1,5 +1,6 @@
 #!/usr/bin/env python3
 """Sends the built server the largest batch, the largest window and a year's export."""
+import csv
 import itertools
 import random
 from concurrent.futures import ThreadPoolExecutor
@@ -49,9 +50,10 @@ def check_export(server, window_steps, lag):
 
     server.call("PUT", "/neighbors/ahead/behind")
     period = f"from={timestamp(0)}&to={timestamp(60 * minutes)}"
-    rows = server.call("GET", f"/neighbors/ahead/behind/lags.csv?{period}").splitlines()[1:]
+    sheet = server.call("GET", f"/neighbors/ahead/behind/lags.csv?{period}")
+    rows = list(csv.reader(sheet.decode().splitlines()))[1:]
     assert len(rows) == 3_000
-    assert all(row.endswith(f",{lag},{60 * lag},1.000000".encode()) for row in rows)
+    assert all(row[5:8] == [f"{lag}", f"{60 * lag}", "1.000000"] for row in rows)
     server.call("DELETE", "/neighbors/ahead/behind")
 
 

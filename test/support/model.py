@@ -59,7 +59,8 @@ class Model:
                 steps[(second - start) // self.settings["step_seconds"]].append(value)
         return {step: round(Fraction(sum(values), len(values))) for step, values in steps.items()}
 
-    def best_fit(self, first, second, start):
+    def correlations(self, first, second, start):
+        """The correlation at each lag that has one."""
         xs, ys = self.samples(first, start), self.samples(second, start)
         limit, fits = self.settings["max_lag_steps"], {}
         for lag in range(-limit, limit + 1):
@@ -67,6 +68,9 @@ class Model:
             y = [ys[step + lag] for step in xs if step + lag in ys]
             if len(x) >= self.settings["min_overlap_steps"] and len(set(x)) > 1 and len(set(y)) > 1:
                 fits[lag] = correlation(x, y)
+        return fits
+
+    def best_fit(self, fits):
         if not fits:
             return None, None
 
@@ -81,7 +85,8 @@ class Model:
         return nearest[0], best
 
     def lag(self, first, second, start):
-        lag, strength = self.best_fit(first, second, start)
+        fits = self.correlations(first, second, start)
+        lag, strength = self.best_fit(fits)
         return {
             "first": first,
             "second": second,
@@ -89,6 +94,7 @@ class Model:
             "lag_seconds": None if lag is None else lag * self.settings["step_seconds"],
             "correlation": strength,
             "leader": None if not lag else first if lag > 0 else second,
+            "zero_lag_correlation": fits.get(0),
         }
 
     def edges(self, start):
