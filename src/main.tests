@@ -178,6 +178,9 @@ test "settings that are out of range, or leave no room for the longest lag, are 
       `{"min_overlap_steps":2}`,
       `{"min_correlation":0}`,
       `{"min_correlation":1.1}`,
+      `{"min_gain":-0.1}`,
+      `{"min_gain":1.1}`,
+      `{"min_gain":0.1234567}`,
     ] {
       expect grower().patch("/settings", bad).status() == 400
     }
@@ -208,11 +211,11 @@ test "damp that spreads from the middle bay is traced to it" {
     expect answer.text_at("start") == "2027-01-01T00:12:00.000Z"
     expect answer.text_at("end") == "2027-01-01T00:24:00.000Z"
     expect answer.json_at("pairs.0")
-      == `{"first":"a","second":"b","lag_steps":-2,"lag_seconds":-120,"correlation":1.000000,"leader":"b","zero_lag_correlation":0.204081}`
+      == `{"first":"a","second":"b","lag_steps":-2,"lag_seconds":-120,"correlation":1.000000,"leader":"b","zero_lag_correlation":0.204081,"clear":true}`
     expect answer.json_at("pairs.1")
-      == `{"first":"b","second":"c","lag_steps":1,"lag_seconds":60,"correlation":1.000000,"leader":"b","zero_lag_correlation":0.730612}`
+      == `{"first":"b","second":"c","lag_steps":1,"lag_seconds":60,"correlation":1.000000,"leader":"b","zero_lag_correlation":0.730612,"clear":true}`
     expect answer.json_at("pairs.2")
-      == `{"first":"c","second":"d","lag_steps":null,"lag_seconds":null,"correlation":null,"leader":null,"zero_lag_correlation":null}`
+      == `{"first":"c","second":"d","lag_steps":null,"lag_seconds":null,"correlation":null,"leader":null,"zero_lag_correlation":null,"clear":false}`
     expect answer.json_at("likely_sources") == `["b"]`
 
     for outside in [11, 24] {
@@ -230,7 +233,7 @@ test "two zones that take turns have a correlation but no leader, even from a ke
     for _ in 0..2 {
       answer = window_at(0)
       expect answer.json_at("pairs.0")
-        == `{"first":"a","second":"b","lag_steps":null,"lag_seconds":null,"correlation":1.000000,"leader":null,"zero_lag_correlation":-1.000000}`
+        == `{"first":"a","second":"b","lag_steps":null,"lag_seconds":null,"correlation":1.000000,"leader":null,"zero_lag_correlation":-1.000000,"clear":false}`
       expect answer.json_at("likely_sources") == "[]"
     }
   })
@@ -275,7 +278,7 @@ test "the first and last windows can be read by the start and end that a dashboa
     listed = grower().get("/zones/a/readings?from={from}&to={to}")
     expect listed.status() == 200 and listed.int_at("readings.size") == 1
     expect rows_of(grower().get("/neighbors/a/b/lags.csv?from={from}&to={to}"))[1..]
-      == ["a,b,,{from},{to},,,,"]
+      == ["a,b,,{from},{to},,,,,false"]
   })
 }
 
@@ -421,7 +424,7 @@ test "a window's parts may arrive at once and in any order, while it's being rea
     })
 
     expect window_at(0).json_at("pairs.0")
-      == `{"first":"a","second":"b","lag_steps":2,"lag_seconds":120,"correlation":1.000000,"leader":"a","zero_lag_correlation":0.204081}`
+      == `{"first":"a","second":"b","lag_steps":2,"lag_seconds":120,"correlation":1.000000,"leader":"a","zero_lag_correlation":0.204081,"clear":true}`
   })
 }
 
@@ -539,16 +542,16 @@ test "a pair's lags are exported with a row for each window, in the order that t
     expect sheet.header("content-disposition").contains("lags.a.b.csv")
     expect sheet.body.starts_with("\u{feff}")  // Excel needs this mark.
     expect rows_of(sheet) == [
-      "first,second,leader,start,end,lag_steps,lag_seconds,correlation,zero_lag_correlation",
-      "a,b,a,2027-01-01T00:00:00.000Z,2027-01-01T00:12:00.000Z,2,120,1.000000,0.204081",
-      "a,b,,2027-01-01T00:12:00.000Z,2027-01-01T00:24:00.000Z,,,,",
+      "first,second,leader,start,end,lag_steps,lag_seconds,correlation,zero_lag_correlation,clear",
+      "a,b,a,2027-01-01T00:00:00.000Z,2027-01-01T00:12:00.000Z,2,120,1.000000,0.204081,true",
+      "a,b,,2027-01-01T00:12:00.000Z,2027-01-01T00:24:00.000Z,,,,,false",
     ]
 
     expect rows_of(export("b", "a", 0, 12))[1]
-      == "b,a,a,2027-01-01T00:00:00.000Z,2027-01-01T00:12:00.000Z,-2,-120,1.000000,0.204081"
+      == "b,a,a,2027-01-01T00:00:00.000Z,2027-01-01T00:12:00.000Z,-2,-120,1.000000,0.204081,true"
 
     _ = post_series("b", 0, spell_at(3))
-    expect rows_of(export("a", "b", 0, 12))[1].ends_with(",-1,-60,1.000000,0.730612")
+    expect rows_of(export("a", "b", 0, 12))[1].ends_with(",-1,-60,1.000000,0.730612,true")
   })
 }
 
@@ -558,6 +561,80 @@ test "an export is refused for zones that aren't neighbors, or a bad range" {
     expect export("a", "c", 0, 12).status() == 404
     expect export("a", "b", 12, 0).text_at("error") == "bad_range"
     expect export("a", "b", 0, 12 * 3_000 + 1).text_at("error") == "too_many_windows"
+  })
+}
+
+// The same damp spell, at three times in a window of ten minutes.
+const spell_0: List<Int> = [60, 60, 85, 75, 62, 60, 60, 60, 60, 60]
+const spell_1: List<Int> = [60, 60, 60, 85, 75, 62, 60, 60, 60, 60]
+const spell_2: List<Int> = [60, 60, 60, 60, 85, 75, 62, 60, 60, 60]
+
+// The day's swing in two zones, with a little noise.
+const swing: List<Int> = [60, 62, 64, 66, 68, 70, 72, 74, 76, 79]
+const noisy_swing: List<Int> = [61, 62, 64, 67, 69, 70, 73, 74, 77, 78]
+
+const nine = (6 * 24 + 9) * 60  // 09:00 on 2027-01-07
+
+// Makes windows of ten minutes, in which a and b are neighbors.
+fn set_up_pair() {
+  retune(`{"window_steps":10,"max_lag_steps":2,"min_overlap_steps":4}`)
+  connect("a", "b")
+}
+
+fn post_pair(first_minute: Int, a: [Int], b: [Int]) {
+  expect post_series("a", first_minute, a).status() == 200
+  expect post_series("b", first_minute, b).status() == 200
+}
+
+// A pair's lag, leader, two correlations and whether it's clear, in the window at nine.
+fn lead_of(pair: Int) -> Text {
+  answer = window_at(nine)
+  fields = ["lag_steps", "leader", "correlation", "zero_lag_correlation", "clear"]
+  fields.map(field => answer.json_at("pairs.{pair}.{field}")).join(" ")
+}
+
+test "a damp spell is a clear lead, whichever zone is named first" {
+  with_server(() => {
+    set_up_pair()
+    post_pair(nine, spell_0, spell_1)
+    expect lead_of(0) == `1 "a" 1.000000 0.337367 true`
+    retune(`{"min_gain":1}`)
+    expect lead_of(0) == `1 "a" 1.000000 0.337367 true`
+    expect rows_of(export("b", "a", nine, nine + 10))[1]
+      == "b,a,a,2027-01-07T09:00:00.000Z,2027-01-07T09:10:00.000Z,-1,-60,1.000000,0.337367,true"
+
+    connect("a", "c")
+    _ = post_series("c", nine, spell_0)
+    expect lead_of(0) == `1 "a" 1.000000 0.337367 true`
+    expect lead_of(1) == `0 null 1.000000 1.000000 false`
+  })
+}
+
+test "the day's swing isn't a clear lead, unless min_gain is low enough" {
+  with_server(() => {
+    set_up_pair()
+    post_pair(nine, swing, noisy_swing)
+    expect grower().get("/settings").json_at("min_gain") == "0.300000"
+    expect lead_of(0) == `-1 "b" 0.995806 0.994032 false`
+
+    seen = window_at(nine).json_at("revision")
+    retune(`{"min_gain":0.297252}`)
+    expect lead_of(0) == `-1 "b" 0.995806 0.994032 true`
+    expect changes_after(seen).json_at("all") == "true"
+
+    retune(`{"min_gain":0.297253}`)
+    expect lead_of(0) == `-1 "b" 0.995806 0.994032 false`
+  })
+}
+
+test "a lead that can't be compared with lag 0 is only clear with min_gain 0" {
+  with_server(() => {
+    set_up_pair()
+    _ = post_series("a", nine, [60, 85, 75, 62])
+    _ = post_series("b", nine + 1, [58, 80, 73, 61])
+    expect lead_of(0) == `1 "a" 0.996135 null false`
+    retune(`{"min_gain":0}`)
+    expect lead_of(0) == `1 "a" 0.996135 null true`
   })
 }
 

@@ -11,7 +11,8 @@ import ./correlation { Correlation }
 import ./series { Name, Pair, Time }
 import ./sources { likely_sources, Link }
 import ./state { database, State }
-import ./windows { StepSeconds, Window }
+import ./tuning { Tuning }
+import ./windows { Window }
 
 pub fn add_routes(edit router: http.Router<Text>) {
   // Working out a large window, or many small ones, can take seconds.
@@ -29,22 +30,24 @@ data LagView {
   correlation: Correlation?,
   leader: Text?,
   zero_lag_correlation: Correlation?,
+  clear: Bool,
 }
 
 LagView is Json { writes_null = true }
 
-fn lag_view(link: Link, step_seconds: StepSeconds) -> LagView {
+fn lag_view(link: Link, tuning: Tuning) -> LagView {
   // The sign that's sent is the one that was found, and it agrees with the leader that's named.
   claim result.first == link.pair.first and result.second == link.pair.second
   claim result.lag_steps == link.fit?.lag and result.correlation == link.fit?.correlation
   claim result.zero_lag_correlation == link.zero_lag_correlation
+  claim result.clear == link.is_clear(tuning.thresholds())
   claim if result.lag_steps is some(lag) and lag > 0 { result.leader == result.first }
   claim if result.lag_steps is some(lag) and lag < 0 { result.leader == result.second }
   claim if result.lag_steps is none | some(0) { result.leader is none }
 
   // It's the same lag in either unit.
   claim match result.lag_steps {
-    some(lag) => result.lag_seconds is some(seconds) and seconds == lag * step_seconds
+    some(lag) => result.lag_seconds is some(seconds) and seconds == lag * tuning.step_seconds
     none => result.lag_seconds is none
   }
 
@@ -52,10 +55,11 @@ fn lag_view(link: Link, step_seconds: StepSeconds) -> LagView {
     first: link.pair.first,
     second: link.pair.second,
     lag_steps: link.fit?.lag,
-    lag_seconds: link.fit?.lag.map(lag => lag * step_seconds),
+    lag_seconds: link.fit?.lag.map(lag => lag * tuning.step_seconds),
     correlation: link.fit?.correlation,
     leader: link.leader(),
     zero_lag_correlation: link.zero_lag_correlation,
+    clear: link.is_clear(tuning.thresholds()),
   }
 }
 
@@ -82,9 +86,7 @@ fn show_window(_: Staff<Text>, at: Time) -> WindowView {
         and result.end == window.end
         and result.revision == answer.revision
         and result.pairs.size == answer.links.size
-        and (every i, link in answer.links {
-          result.pairs[i] == lag_view(link, state.tuning.step_seconds)
-        })
+        and (every i, link in answer.links { result.pairs[i] == lag_view(link, state.tuning) })
         and result.likely_sources == likely_sources(answer.links, state.tuning.min_correlation)
     }
   }
@@ -96,7 +98,7 @@ fn show_window(_: Staff<Text>, at: Time) -> WindowView {
     start: window.start,
     end: window.end,
     revision: answer.revision,
-    pairs: answer.links.map(link => lag_view(link, state.tuning.step_seconds)),
+    pairs: answer.links.map(link => lag_view(link, state.tuning)),
     likely_sources: likely_sources(answer.links, state.tuning.min_correlation),
   }
 }
@@ -155,8 +157,7 @@ fn lag_rows(state: State, pair: Pair, period: Period) -> List<LagRow>? {
 
   claim if result is some(rows) {
     every row in rows {
-      link_for(state, row.window, pair) is some(link)
-        and row.lag == lag_view(link, state.tuning.step_seconds)
+      link_for(state, row.window, pair) is some(link) and row.lag == lag_view(link, state.tuning)
     }
   }
 
@@ -172,7 +173,7 @@ fn lag_rows(state: State, pair: Pair, period: Period) -> List<LagRow>? {
     invariant rows.map(row => row.window) == windows[..done]
 
     link = answers.work_out(state, window, [pair])[0]
-    rows.push(LagRow { window, lag: lag_view(link, state.tuning.step_seconds) })
+    rows.push(LagRow { window, lag: lag_view(link, state.tuning) })
   }
 
   rows
@@ -186,7 +187,7 @@ fn lag_table(rows: [LagRow]) -> csv.Writer {
   var sheet = csv.Writer.for_people(',', [:words, :words, :words])
   sheet.write_row([
     "first", "second", "leader", "start", "end", "lag_steps", "lag_seconds", "correlation",
-    "zero_lag_correlation",
+    "zero_lag_correlation", "clear",
   ])
   for row in rows { add_row(edit sheet, row) }
 
@@ -205,5 +206,6 @@ fn add_row(edit sheet: csv.Writer, row: LagRow) {
     lag.lag_seconds.map(seconds => "{seconds}") else "",
     lag.correlation.map(correlation => "{correlation}") else "",
     lag.zero_lag_correlation.map(correlation => "{correlation}") else "",
+    "{lag.clear}",
   ])
 }

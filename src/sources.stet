@@ -1,6 +1,6 @@
 // Deciding which zones are likely sources of the damp, from one window's lags.
 import json { Json }
-import ./correlation { Correlation }
+import ./correlation { Correlation, Millionths }
 import ./lags { Fit }
 import ./series { Pair }
 
@@ -16,6 +16,23 @@ pub fn Link.leader(self) -> Str? {
 
   lag = try @fit?.lag
   if lag > 0 { @pair.first } else if lag < 0 { @pair.second } else { none }
+}
+
+// A share of what the correlation at lag 0 falls short of 1.
+pub type Gain = Millionths where 0 <= it <= 1
+
+pub data Thresholds { min_correlation: Correlation, min_gain: Gain }
+
+// Whether a zone leads, and its lag fits so much better than none that it isn't just the day's
+// swing, which correlates at every lag.
+pub fn Link.is_clear(self, thresholds: Thresholds) -> Bool {
+  fit = @fit else return false
+  if @leader() is none or fit.correlation < thresholds.min_correlation { return false }
+  at_zero = @zero_lag_correlation else return thresholds.min_gain == 0
+
+  // Both sides have twelve places, so nothing is rounded.
+  (fit.correlation.units - at_zero.units) * 1_000_000
+    >= thresholds.min_gain.units * (1_000_000 - at_zero.units)
 }
 
 // Whether `zone` is one of the two, and they correlate at least this strongly.

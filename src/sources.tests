@@ -1,5 +1,41 @@
-fn link(first: Str, second: Str, lag: Int?, correlation: Correlation = 0.9) -> Link {
-  Link { pair: Pair { first, second }, fit: Fit { lag, correlation }, zero_lag_correlation: 0 }
+fn link(
+  first: Str,
+  second: Str,
+  lag: Int?,
+  correlation: Correlation = 0.9,
+  at_zero: Correlation? = 0,
+) -> Link {
+  Link {
+    pair: Pair { first, second },
+    fit: Fit { lag, correlation },
+    zero_lag_correlation: at_zero,
+  }
+}
+
+fn with_gain(min_gain: Gain) -> Thresholds { Thresholds { min_correlation: 0.7, min_gain } }
+
+test "a lead is clear if it makes up just enough of what lag 0 falls short by" {
+  lag = each(1, -2)
+  expect link("a", "b", lag, 0.86, at_zero: 0.8).is_clear(with_gain(0.3))
+  expect not link("a", "b", lag, 0.859999, at_zero: 0.8).is_clear(with_gain(0.3))
+  expect link("a", "b", lag, 0.8, at_zero: -1).is_clear(with_gain(0.9))
+  expect not link("a", "b", lag, 0.8, at_zero: -1).is_clear(with_gain(0.900001))
+}
+
+test "the gain that's needed isn't rounded to six places" {
+  expect link("a", "b", 1, 0.999998, at_zero: 0.999997).is_clear(with_gain(0.333333))
+  expect not link("a", "b", 1, 0.999998, at_zero: 0.999997).is_clear(with_gain(0.333334))
+}
+
+test "a pair that's weak or has no leader is never clear" {
+  expect link("a", "b", 1, 0.7).is_clear(with_gain(0))
+  expect not link("a", "b", 1, 0.699999).is_clear(with_gain(0))
+  expect not link("a", "b", each(some(0), none)).is_clear(with_gain(0))
+}
+
+test "a lead with no correlation at lag 0 is only clear if no gain is needed" {
+  expect link("a", "b", 1, 1, at_zero: none).is_clear(with_gain(0))
+  expect not link("a", "b", 1, 1, at_zero: none).is_clear(with_gain(0.000001))
 }
 
 fn sources(links: [Link]) -> List<Text> { likely_sources(links, 0.7) }

@@ -84,6 +84,7 @@ def check_noisy_damp(both):
         max_lag_steps=6,
         min_overlap_steps=12,
         min_correlation=0.7,
+        min_gain=0.3,
     )
     for first, second in "ba", "cb", "eb", "dc":
         both.toggle(first, second)
@@ -117,6 +118,7 @@ def check_ties_and_settings(both):
             max_lag_steps=random.randint(0, steps - overlap),
             min_overlap_steps=overlap,
             min_correlation=random.choice([0.000001, 0.5, 0.7, 1]),
+            min_gain=random.choice([0, 0.000001, 0.3, 0.9, 1]),
         )
 
     def post():

@@ -29,6 +29,8 @@ def shown(seconds):
 
 
 def cell(value):
+    if isinstance(value, bool):
+        return "true" if value else "false"
     return "" if value is None else str(value)
 
 
@@ -84,6 +86,14 @@ class Model:
             self.ties["zero" if nearest == [0] else "nearer"] += 1
         return nearest[0], best
 
+    def is_clear(self, lag, strength, at_zero):
+        gain = Fraction(str(self.settings["min_gain"]))
+        if not lag or strength < Decimal(str(self.settings["min_correlation"])):
+            return False
+        if at_zero is None:
+            return gain == 0
+        return Fraction(strength) - Fraction(at_zero) >= gain * (1 - Fraction(at_zero))
+
     def lag(self, first, second, start):
         fits = self.correlations(first, second, start)
         lag, strength = self.best_fit(fits)
@@ -95,6 +105,7 @@ class Model:
             "correlation": strength,
             "leader": None if not lag else first if lag > 0 else second,
             "zero_lag_correlation": fits.get(0),
+            "clear": self.is_clear(lag, strength, fits.get(0)),
         }
 
     def edges(self, start):
