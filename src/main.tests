@@ -593,20 +593,22 @@ fn lead_of(pair: Int) -> Text {
   fields.map(field => answer.json_at("pairs.{pair}.{field}")).join(" ")
 }
 
-test "a damp spell is a clear lead, whichever zone is named first" {
+fn sources_at_nine() -> Text { window_at(nine).json_at("likely_sources") }
+
+test "a damp spell is a clear lead, and names its source unless a neighbor keeps step" {
   with_server(() => {
     set_up_pair()
     post_pair(nine, spell_0, spell_1)
-    expect lead_of(0) == `1 "a" 1.000000 0.337367 true`
+    expect lead_of(0) == `1 "a" 1.000000 0.337367 true` and sources_at_nine() == `["a"]`
     retune(`{"min_gain":1}`)
-    expect lead_of(0) == `1 "a" 1.000000 0.337367 true`
+    expect lead_of(0) == `1 "a" 1.000000 0.337367 true` and sources_at_nine() == `["a"]`
     expect rows_of(export("b", "a", nine, nine + 10))[1]
       == "b,a,a,2027-01-07T09:00:00.000Z,2027-01-07T09:10:00.000Z,-1,-60,1.000000,0.337367,true"
 
     connect("a", "c")
     _ = post_series("c", nine, spell_0)
     expect lead_of(0) == `1 "a" 1.000000 0.337367 true`
-    expect lead_of(1) == `0 null 1.000000 1.000000 false`
+    expect lead_of(1) == `0 null 1.000000 1.000000 false` and sources_at_nine() == "[]"
   })
 }
 
@@ -615,15 +617,15 @@ test "the day's swing isn't a clear lead, unless min_gain is low enough" {
     set_up_pair()
     post_pair(nine, swing, noisy_swing)
     expect grower().get("/settings").json_at("min_gain") == "0.300000"
-    expect lead_of(0) == `-1 "b" 0.995806 0.994032 false`
+    expect lead_of(0) == `-1 "b" 0.995806 0.994032 false` and sources_at_nine() == "[]"
 
     seen = window_at(nine).json_at("revision")
     retune(`{"min_gain":0.297252}`)
-    expect lead_of(0) == `-1 "b" 0.995806 0.994032 true`
+    expect lead_of(0) == `-1 "b" 0.995806 0.994032 true` and sources_at_nine() == `["b"]`
     expect changes_after(seen).json_at("all") == "true"
 
     retune(`{"min_gain":0.297253}`)
-    expect lead_of(0) == `-1 "b" 0.995806 0.994032 false`
+    expect lead_of(0) == `-1 "b" 0.995806 0.994032 false` and sources_at_nine() == "[]"
   })
 }
 
@@ -632,9 +634,9 @@ test "a lead that can't be compared with lag 0 is only clear with min_gain 0" {
     set_up_pair()
     _ = post_series("a", nine, [60, 85, 75, 62])
     _ = post_series("b", nine + 1, [58, 80, 73, 61])
-    expect lead_of(0) == `1 "a" 0.996135 null false`
+    expect lead_of(0) == `1 "a" 0.996135 null false` and sources_at_nine() == "[]"
     retune(`{"min_gain":0}`)
-    expect lead_of(0) == `1 "a" 0.996135 null true`
+    expect lead_of(0) == `1 "a" 0.996135 null true` and sources_at_nine() == `["a"]`
   })
 }
 

@@ -87,7 +87,7 @@ fn show_window(_: Staff<Text>, at: Time) -> WindowView {
         and result.revision == answer.revision
         and result.pairs.size == answer.links.size
         and (every i, link in answer.links { result.pairs[i] == lag_view(link, state.tuning) })
-        and result.likely_sources == likely_sources(answer.links, state.tuning.min_correlation)
+        and result.likely_sources == likely_sources(answer.links, state.tuning.thresholds())
     }
   }
 
@@ -99,7 +99,7 @@ fn show_window(_: Staff<Text>, at: Time) -> WindowView {
     end: window.end,
     revision: answer.revision,
     pairs: answer.links.map(link => lag_view(link, state.tuning)),
-    likely_sources: likely_sources(answer.links, state.tuning.min_correlation),
+    likely_sources: likely_sources(answer.links, state.tuning.thresholds()),
   }
 }
 

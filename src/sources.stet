@@ -42,11 +42,12 @@ pub spec fn ties(link: Link, zone: Str, min_correlation: Correlation) -> Bool {
     and fit.correlation >= min_correlation
 }
 
-// A likely source correlates strongly with some neighbor, and leads every neighbor that it does.
-pub fn likely_sources(links: [Link], min_correlation: Correlation) -> List<Text> {
+// A likely source clearly leads some neighbor, and leads all that it correlates strongly with.
+pub fn likely_sources(links: [Link], thresholds: Thresholds) -> List<Text> {
+  spec min_correlation = thresholds.min_correlation
   claim every zone: Text {
     result.has(zone)
-      == ((any link in links { ties(link, zone, min_correlation) })
+      == ((any link in links { link.is_clear(thresholds) and link.leader() == zone })
         and (every link in links {
           if ties(link, zone, min_correlation) { link.leader() == zone }
         }))
@@ -65,9 +66,8 @@ pub fn likely_sources(links: [Link], min_correlation: Correlation) -> List<Text>
   var leaders = Set<Text>(), others = Set<Text>()
   for at, link in links {
     invariant every zone: Text {
-      leaders.has(zone) == any i in 0..at {
-        ties(links[i], zone, min_correlation) and links[i].leader() == zone
-      }
+      leaders.has(zone)
+        == any i in 0..at { links[i].is_clear(thresholds) and links[i].leader() == zone }
     }
 
     invariant every zone: Text {
@@ -77,10 +77,11 @@ pub fn likely_sources(links: [Link], min_correlation: Correlation) -> List<Text>
     }
 
     fit = link.fit else continue
-    if fit.correlation < min_correlation { continue }
+    if fit.correlation < thresholds.min_correlation { continue }
     Pair { first, second } = link.pair
-    if link.leader() == first { leaders.add(first) } else { others.add(first) }
-    if link.leader() == second { leaders.add(second) } else { others.add(second) }
+    if link.leader() != first { others.add(first) }
+    if link.leader() != second { others.add(second) }
+    if link.is_clear(thresholds) and link.leader() is some(leader) { leaders.add(leader) }
   }
 
   leaders.keys().filter(zone => not others.has(zone)).sorted()

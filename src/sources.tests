@@ -38,7 +38,7 @@ test "a lead with no correlation at lag 0 is only clear if no gain is needed" {
   expect not link("a", "b", 1, 1, at_zero: none).is_clear(with_gain(0.000001))
 }
 
-fn sources(links: [Link]) -> List<Text> { likely_sources(links, 0.7) }
+fn sources(links: [Link]) -> List<Text> { likely_sources(links, with_gain(0.3)) }
 
 test "only the zone at the head of a chain is a source" {
   expect sources([link("a", "b", 2), link("b", "c", 1)]) == ["a"]
@@ -61,4 +61,14 @@ test "a zone that keeps step with a neighbor, or ties with it, isn't a source" {
 test "a ring has no source, and nor does an empty map" {
   expect sources([link("a", "b", 1), link("b", "c", 1), link("a", "c", -1)]) == []
   expect sources([]) == []
+}
+
+test "a source needs one clear lead, and its other leads needn't be clear" {
+  faint = link("a", "b", 1, at_zero: 0.89)
+  expect sources([faint]) == []
+  expect sources([faint, link("a", "c", 1)]) == ["a"]
+}
+
+test "a zone that a neighbor leads isn't a source, even if that lead isn't clear" {
+  expect sources([link("a", "b", 1, at_zero: each(some(0.89), none)), link("b", "c", 1)]) == []
 }

@@ -120,7 +120,8 @@ class Model:
             if lag["correlation"] is not None and lag["correlation"] >= strong:
                 for zone in lag["first"], lag["second"]:
                     leads[zone].append(lag["leader"] == zone)
-        sources = sorted(zone for zone in leads if all(leads[zone]))
+        clear_leaders = {lag["leader"] for lag in lags if lag["clear"]}
+        sources = sorted(zone for zone in leads if all(leads[zone]) and zone in clear_leaders)
         return self.edges(start) | {"pairs": lags, "likely_sources": sources}
 
     def export(self, first, second, since, until):
