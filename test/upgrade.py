@@ -1,0 +1,43 @@
+#!/usr/bin/env python3
+"""Starts the built server on data that was saved by the last build without `min_gain`.
+
+That build was given the settings, the pair and the readings below, and named b as a likely source.
+"""
+import pathlib
+import zipfile
+
+from support.server import Server
+
+SERIES = {
+    "a": [60, 62, 64, 66, 68, 70, 72, 74, 76, 79],
+    "b": [61, 62, 64, 67, 69, 70, 73, 74, 77, 78],
+}
+
+
+def check(server, min_gain, sources):
+    assert server.json("GET", "/settings") == {
+        "step_seconds": 60,
+        "window_steps": 10,
+        "max_lag_steps": 2,
+        "min_overlap_steps": 4,
+        "min_correlation": 0.7,
+        "min_gain": min_gain,
+    }
+    period = "from=2027-01-07T09:00:00Z&to=2027-01-07T09:10:00Z"
+    for zone, values in SERIES.items():
+        assert server.json("GET", f"/zones/{zone}/readings?{period}")["readings"] == [
+            {"at": f"2027-01-07T09:0{minute}:00.000Z", "sensor": "main", "humidity": value}
+            for minute, value in enumerate(values)
+        ]
+
+    answer = server.json("GET", "/windows/2027-01-07T09:00:00Z")
+    assert [(pair["leader"], pair["correlation"]) for pair in answer["pairs"]] == [("b", 0.995806)]
+    assert answer["likely_sources"] == sources
+
+
+zipfile.ZipFile(pathlib.Path(__file__).parent / "support/before_min_gain.zip").extractall()
+with Server() as server:
+    check(server, 0.3, [])
+    server.json("PATCH", "/settings", {"min_gain": 0})
+    server.kill_and_restart()
+    check(server, 0, ["b"])
