@@ -1,17 +1,15 @@
 // The routes that report lags and likely sources.
 import csv
 import error
-import json { Json }
 import server/http { Request, Response, Staff }
 import server/saved_state
 import server/sheets
 import server/verbs { Verbs }
 import ./answers { link_for }
-import ./correlation { Correlation }
 import ./series { Name, Pair, Time }
-import ./sources { likely_sources, Link }
+import ./sources { likely_sources }
 import ./state { database, State }
-import ./tuning { Tuning }
+import ./views { lag_view, LagView, window_view, WindowView }
 import ./windows { Window }
 
 pub fn add_routes(edit router: http.Router<Text>) {
@@ -20,55 +18,6 @@ pub fn add_routes(edit router: http.Router<Text>) {
     group.read("GET /windows/:at", show_window)
     group.read("GET /neighbors/:first/:second/lags.csv", export_lags)
   })
-}
-
-data LagView {
-  first: Text,
-  second: Text,
-  lag_steps: Int?,
-  lag_seconds: Int?,
-  correlation: Correlation?,
-  leader: Text?,
-  zero_lag_correlation: Correlation?,
-  clear: Bool,
-}
-
-LagView is Json { writes_null = true }
-
-fn lag_view(link: Link, tuning: Tuning) -> LagView {
-  // The sign that's sent is the one that was found, and it agrees with the leader that's named.
-  claim result.first == link.pair.first and result.second == link.pair.second
-  claim result.lag_steps == link.fit?.lag and result.correlation == link.fit?.correlation
-  claim result.zero_lag_correlation == link.zero_lag_correlation
-  claim result.clear == link.is_clear(tuning.thresholds())
-  claim if result.lag_steps is some(lag) and lag > 0 { result.leader == result.first }
-  claim if result.lag_steps is some(lag) and lag < 0 { result.leader == result.second }
-  claim if result.lag_steps is none | some(0) { result.leader is none }
-
-  // It's the same lag in either unit.
-  claim match result.lag_steps {
-    some(lag) => result.lag_seconds is some(seconds) and seconds == lag * tuning.step_seconds
-    none => result.lag_seconds is none
-  }
-
-  LagView {
-    first: link.pair.first,
-    second: link.pair.second,
-    lag_steps: link.fit?.lag,
-    lag_seconds: link.fit?.lag.map(lag => lag * tuning.step_seconds),
-    correlation: link.fit?.correlation,
-    leader: link.leader(),
-    zero_lag_correlation: link.zero_lag_correlation,
-    clear: link.is_clear(tuning.thresholds()),
-  }
-}
-
-data WindowView is Json {
-  start: Moment,
-  end: Moment,
-  revision: Int,
-  pairs: List<LagView>,
-  likely_sources: List<Text>,
 }
 
 fn show_window(_: Staff<Text>, at: Time) -> WindowView {
@@ -92,15 +41,7 @@ fn show_window(_: Staff<Text>, at: Time) -> WindowView {
   }
 
   state = database.state()
-  window = state.tuning.grid().window_of(at)
-  answer = answers.for_window(state, window)
-  WindowView {
-    start: window.start,
-    end: window.end,
-    revision: answer.revision,
-    pairs: answer.links.map(link => lag_view(link, state.tuning)),
-    likely_sources: likely_sources(answer.links, state.tuning.thresholds()),
-  }
+  window_view(state, state.tuning.grid().window_of(at))
 }
 
 data Period is http.Query { from: Time, to: Time }
