@@ -640,6 +640,123 @@ test "a lead that can't be compared with lag 0 is only clear with min_gain 0" {
   })
 }
 
+// The report for a range of minutes after nine.
+fn report(from: Int, to: Int) -> Reply {
+  grower().get("/sources?from={minute(nine + from)}&to={minute(nine + to)}")
+}
+
+// The items of a list in a reply, each as these fields with spaces between.
+fn items_of(reply: Reply, list: Str, fields: [Str]) -> List<Text> {
+  List.filled_by(reply.int_at("{list}.size"), i => {
+    fields.map(field => reply.json_at("{list}.{i}.{field}").replace(`"`, "")).join(" ")
+  })
+}
+
+fn zones_in(reply: Reply) -> List<Text> {
+  items_of(reply, "zones", ["zone", "source_windows", "led_windows"])
+}
+
+// Zone a leads b in four windows and follows it in one, and the sixth only has the day's swing.
+// Zone c is silent.
+fn set_up_hour() {
+  set_up_pair()
+  connect("b", "c")
+  post_pair(
+    nine,
+    spell_0 + spell_0 + spell_0 + spell_0 + spell_1 + swing,
+    spell_1 + spell_2 + spell_2 + spell_1 + spell_0 + noisy_swing,
+  )
+}
+
+test "a report names the zone that's a source in most windows" {
+  with_server(() => {
+    set_up_hour()
+    hour = report(0, 70)
+    expect hour.int_at("windows") == 7 and hour.json_at("consistent_sources") == `["a"]`
+    expect zones_in(hour) == ["a 4 1", "b 1 4", "c 0 0"]
+  })
+}
+
+test "a report counts just the windows that its range touches" {
+  with_server(() => {
+    set_up_hour()
+    early = report(5, 21)
+    expect early.int_at("windows") == 3 and early.json_at("consistent_sources") == `["a"]`
+    expect zones_in(early) == ["a 3 0", "b 0 3", "c 0 0"]
+
+    middle = report(10, 50)
+    expect middle.json_at("consistent_sources") == `["a"]`
+    expect zones_in(middle) == ["a 3 1", "b 1 3", "c 0 0"]
+
+    even = report(30, 50)
+    expect even.json_at("consistent_sources") == "[]"
+    expect zones_in(even) == ["a 1 1", "b 1 1", "c 0 0"]
+
+    reversed = report(40, 50)
+    expect zones_in(reversed) == ["b 1 0", "a 0 1", "c 0 0"]
+  })
+}
+
+test "a late reading changes the report, and is listed after its revision" {
+  with_server(() => {
+    set_up_hour()
+    seen = report(40, 50).json_at("revision")
+    expect starts_in(changes_after(seen)) == []
+    _ = post_series("b", nine + 31, [85, 75, 62, 60, 60])
+    expect starts_in(changes_after(seen)) == ["2027-01-07T09:30:00.000Z"]
+
+    hour = report(0, 70)
+    expect zones_in(hour) == ["a 3 2", "b 2 3", "c 0 0"]
+    expect hour.json_at("consistent_sources") == "[]"
+    kill()
+    start([])
+    expect report(0, 70).body == hour.body
+  })
+}
+
+fn windows_worked_out(from: Int, to: Int) -> Int {
+  since = checkpoint()
+  expect report(from, to).status() == 200
+  since.log_lines().count(line => line.contains("working out a window"))
+}
+
+test "a report uses the windows' kept answers, and keeps those that it works out" {
+  with_server(() => {
+    set_up_hour()
+    expect is_worked_out(nine)
+    expect windows_worked_out(0, 70) == 6
+    expect windows_worked_out(0, 70) == 0 and not is_worked_out(nine + 10)
+    _ = post_series("b", nine + 31, [85])
+    expect windows_worked_out(0, 70) == 1
+  })
+}
+
+test "an empty range or map has an empty report, and a bad range is refused" {
+  with_server(() => {
+    expect report(0, 1).int_at("windows") == 1 and zones_in(report(0, 1)) == []
+    set_up_pair()
+    post_pair(nine, spell_0, spell_1)
+    empty = report(5, 5)
+    expect empty.int_at("windows") == 0 and zones_in(empty) == ["a 0 0", "b 0 0"]
+
+    expect report(1, 0).status() == 400 and report(1, 0).text_at("error") == "bad_range"
+    expect grower().get("/sources?from={minute(nine)}").status() == 400
+    expect sensor().get("/sources?from={minute(nine)}&to={minute(nine)}").status() == 403
+  })
+}
+
+test "a report has at most 3,000 windows, and 15,000 windows times pairs" {
+  set_time_limit(2m)
+  with_server(() => {
+    (pairs, most) = each((0, 3_000), (1, 3_000), (6, 2_500))
+    retune(`{"window_steps":10,"max_lag_steps":2,"min_overlap_steps":4}`)
+    for i in 0..pairs { connect("a", "b{i}") }
+    expect report(0, 10 * most).int_at("windows") == most
+    refusal = report(0, 10 * most + 1)
+    expect refusal.status() == 400 and refusal.text_at("error") == "too_many_windows"
+  })
+}
+
 // Creates a pair of neighbors with readings. Every grower shares them.
 fn set_up_customer(name: Str) -> Customer {
   connect("{name}-a", "{name}-b")
@@ -647,6 +764,7 @@ fn set_up_customer(name: Str) -> Customer {
   expect get_series("{name}-a", 0, 2).status() == 200
   expect window_at(0).status() == 200
   expect export("{name}-a", "{name}-b", 0, 2).status() == 200
+  expect report(0, 2).status() == 200
   Customer {
     people: [grower(), sensor()],
     refused: [(sensor(), "GET PUT PATCH DELETE /* except /healthz")],

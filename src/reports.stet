@@ -1,6 +1,7 @@
 // The routes that report lags and likely sources.
 import csv
 import error
+import json { Json }
 import server/http { Request, Response, Staff }
 import server/saved_state
 import server/sheets
@@ -9,14 +10,16 @@ import ./answers { link_for }
 import ./series { Name, Pair, Time }
 import ./sources { likely_sources }
 import ./state { database, State }
+import ./tally { consistent_sources, tally_zones, ZoneTally }
 import ./views { lag_view, LagView, window_view, WindowView }
-import ./windows { Window }
+import ./windows { Grid, Window }
 
 pub fn add_routes(edit router: http.Router<Text>) {
   // Working out a large window, or many small ones, can take seconds.
   router.with(http.Options { slow: :finish }, group => {
     group.read("GET /windows/:at", show_window)
     group.read("GET /neighbors/:first/:second/lags.csv", export_lags)
+    group.read("GET /sources", report_sources)
   })
 }
 
@@ -46,7 +49,11 @@ fn show_window(_: Staff<Text>, at: Time) -> WindowView {
 
 data Period is http.Query { from: Time, to: Time }
 
-const max_exported_windows = 3_000  // That's a year, with the default settings.
+fn Period.check_order(self) {
+  error.check(@from <= @to, "`from` can't be after `to`", code: "bad_range")
+}
+
+const max_windows = 3_000  // That's a year, with the default settings.
 
 fn export_lags(
   _: Staff<Text>,
@@ -72,7 +79,7 @@ fn export_lags(
     any sheets.download returned reply { identical(reply, result) }
   }
 
-  error.check(period.from <= period.to, "`from` can't be after `to`", code: "bad_range")
+  period.check_order()
   pair = Pair { first, second }
   database.read(request, state => {
     if not state.are_neighbors(pair) { fail error.not_found() }
@@ -108,7 +115,7 @@ fn lag_rows(state: State, pair: Pair, period: Period) -> List<LagRow>? {
     }
   }
 
-  windows = try state.tuning.grid().windows_between(period.from, period.to, max_exported_windows)
+  windows = try state.tuning.grid().windows_between(period.from, period.to, max_windows)
   var rows = List<LagRow>()
   for done, window in windows {
     invariant rows.map(row => row.window) == windows[..done]
@@ -149,4 +156,41 @@ fn add_row(edit sheet: csv.Writer, row: LagRow) {
     lag.zero_lag_correlation.map(correlation => "{correlation}") else "",
     "{lag.clear}",
   ])
+}
+
+data Report is Json {
+  windows: Int,
+  revision: Int,
+  zones: List<ZoneTally>,
+  consistent_sources: List<Text>,
+}
+
+fn report_sources(_: Staff<Text>, period: Period) -> Report {
+  period.check_order()
+
+  // Every window is read from this one state, whatever is saved while they're worked out.
+  state = database.state()
+  pairs = state.pairs()
+  windows = reported_windows(state.tuning.grid(), period, pairs.size) else fail error.bad_request(
+    "a report can have at most 3,000 windows, and at most 15,000 windows times pairs",
+    code: "too_many_windows",
+  )
+
+  views = windows.map(window => window_view(state, window))
+  zones = tally_zones(pairs, views)
+  Report {
+    windows: views.size,
+    revision: state.last_revision,
+    zones,
+    consistent_sources: consistent_sources(zones),
+  }
+}
+
+const max_windows_times_pairs = 15_000
+
+// Returns none if there would be too many.
+fn reported_windows(grid: Grid, period: Period, pair_count: Size) -> List<Window>? {
+  windows = try grid.windows_between(period.from, period.to, max_windows)
+  if windows.size * pair_count > max_windows_times_pairs { return none }
+  windows
 }
