@@ -656,6 +656,11 @@ fn zones_in(reply: Reply) -> List<Text> {
   items_of(reply, "zones", ["zone", "source_windows", "led_windows"])
 }
 
+fn pairs_in(reply: Reply) -> List<Text> {
+  fields = ["first", "second", "first_led", "second_led", "unjudged", "typical_lag_seconds"]
+  items_of(reply, "pairs", fields)
+}
+
 // Zone a leads b in four windows and follows it in one, and the sixth only has the day's swing.
 // Zone c is silent.
 fn set_up_hour() {
@@ -674,6 +679,7 @@ test "a report names the zone that's a source in most windows" {
     hour = report(0, 70)
     expect hour.int_at("windows") == 7 and hour.json_at("consistent_sources") == `["a"]`
     expect zones_in(hour) == ["a 4 1", "b 1 4", "c 0 0"]
+    expect pairs_in(hour) == ["a b 4 1 1 60", "b c 0 0 7 null"]
   })
 }
 
@@ -683,6 +689,7 @@ test "a report counts just the windows that its range touches" {
     early = report(5, 21)
     expect early.int_at("windows") == 3 and early.json_at("consistent_sources") == `["a"]`
     expect zones_in(early) == ["a 3 0", "b 0 3", "c 0 0"]
+    expect pairs_in(early)[0] == "a b 3 0 0 120"
 
     middle = report(10, 50)
     expect middle.json_at("consistent_sources") == `["a"]`
@@ -691,9 +698,11 @@ test "a report counts just the windows that its range touches" {
     even = report(30, 50)
     expect even.json_at("consistent_sources") == "[]"
     expect zones_in(even) == ["a 1 1", "b 1 1", "c 0 0"]
+    expect pairs_in(even)[0] == "a b 1 1 0 null"
 
     reversed = report(40, 50)
     expect zones_in(reversed) == ["b 1 0", "a 0 1", "c 0 0"]
+    expect pairs_in(reversed)[0] == "a b 0 1 0 -60"
   })
 }
 
@@ -707,6 +716,7 @@ test "a late reading changes the report, and is listed after its revision" {
 
     hour = report(0, 70)
     expect zones_in(hour) == ["a 3 2", "b 2 3", "c 0 0"]
+    expect pairs_in(hour)[0] == "a b 3 2 1 120"
     expect hour.json_at("consistent_sources") == "[]"
     kill()
     start([])
@@ -738,6 +748,7 @@ test "an empty range or map has an empty report, and a bad range is refused" {
     post_pair(nine, spell_0, spell_1)
     empty = report(5, 5)
     expect empty.int_at("windows") == 0 and zones_in(empty) == ["a 0 0", "b 0 0"]
+    expect pairs_in(empty) == ["a b 0 0 0 null"]
 
     expect report(1, 0).status() == 400 and report(1, 0).text_at("error") == "bad_range"
     expect grower().get("/sources?from={minute(nine)}").status() == 400

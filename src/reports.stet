@@ -10,7 +10,7 @@ import ./answers { link_for }
 import ./series { Name, Pair, Time }
 import ./sources { likely_sources }
 import ./state { database, State }
-import ./tally { consistent_sources, tally_zones, ZoneTally }
+import ./tally { consistent_sources, PairTally, tally_pairs, tally_zones, ZoneTally }
 import ./views { lag_view, LagView, window_view, WindowView }
 import ./windows { Grid, Window }
 
@@ -163,6 +163,7 @@ data Report is Json {
   revision: Int,
   zones: List<ZoneTally>,
   consistent_sources: List<Text>,
+  pairs: List<PairTally>,
 }
 
 fn report_sources(_: Staff<Text>, period: Period) -> Report {
@@ -183,6 +184,7 @@ fn report_sources(_: Staff<Text>, period: Period) -> Report {
     revision: state.last_revision,
     zones,
     consistent_sources: consistent_sources(zones),
+    pairs: tally_pairs(pairs, views),
   }
 }
 

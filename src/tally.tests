@@ -36,3 +36,29 @@ test "consistent sources have three windows, and three for each that they're led
   tallies = [tally("d", 6, 2), tally("c", 5, 2), tally("b", 3, 1), tally("a", 2, 0)]
   expect consistent_sources(tallies) == ["b", "d"]
 }
+
+fn typical(steps: [Int]) -> Int? {
+  tally_pair(chain[0], steps.map(step => lead("a", "b", step))).typical_lag_seconds
+}
+
+test "a typical lag is the median in the direction that led more, or the nearer of two to zero" {
+  sign = each(1, -1)
+  expect typical([9, 1, -7, 2].map(step => sign * step)) == sign * 120
+  expect typical([9, 1, -7, 5, 2].map(step => sign * step)) == sign * 120
+  expect typical([3, 1].map(step => sign * step)) == sign * 60
+  expect typical([3, -1].map(step => sign * step)) is none
+  expect typical([]) is none
+}
+
+test "only clear leads count for a pair, even if they're unjudged" {
+  faint = lead("a", "b", -3, clear: false)
+  unjudged = LagView { ..lead("a", "b", 2), zero_lag_correlation: none }
+  expect tally_pair(chain[0], [faint, unjudged, faint]) == PairTally {
+    first: "a",
+    second: "b",
+    first_led: 1,
+    second_led: 0,
+    unjudged: 1,
+    typical_lag_seconds: 120,
+  }
+}
