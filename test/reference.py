@@ -69,6 +69,12 @@ class Both:
                 expected = self.model.export(first, second, since, until)
                 assert rows == expected, (self.model.settings, rows, expected)
 
+    def check_report(self, since, until):
+        report = self.server.json("GET", f"/sources?from={timestamp(since)}&to={timestamp(until)}")
+        expected = self.model.report(since, until) | {"revision": self.seen}
+        assert report == expected, (self.model.settings, report, expected)
+        return report
+
 
 def check_noisy_damp(both):
     """The damp starts in b, and never reaches e."""
@@ -103,6 +109,29 @@ def check_noisy_damp(both):
     for answer in answers:
         assert answer["likely_sources"] == ["b"], answer
     both.check_exports(-window, 2 * window)
+    assert both.check_report(-window, 2 * window)["consistent_sources"] == ["b"]
+
+
+def check_swing_without_damp(both):
+    """A week in which every zone only follows the day's swing, with the default settings."""
+    since, day, zones = 10 * 86_400, 86_400, "abcde"
+    until = since + 7 * day
+    both.retune(step_seconds=60, window_steps=180, max_lag_steps=30, min_overlap_steps=30)
+
+    def measure(second):
+        return round(7000 + 1500 * math.sin(math.tau * second / day) + random.gauss(0, 30))
+
+    for zone in zones:
+        for midnight in range(since, until, day):
+            seconds = range(midnight, midnight + day, 60)
+            both.post(zone, "main", [(second, measure(second)) for second in seconds])
+
+    def count_sources():
+        return sum(zone["source_windows"] for zone in both.check_report(since, until)["zones"])
+
+    assert count_sources() == 0
+    both.retune(min_gain=0)
+    assert count_sources() > 28  # Noise alone would name them.
 
 
 def check_ties_and_settings(both):
@@ -139,6 +168,7 @@ def check_ties_and_settings(both):
         random.choices([post, retune, toggle], [6, 1, 1])[0]()
         if turn == 300:
             both.server.kill_and_restart()
+        both.check_report(*sorted(random.choices(range(since, until), k=2)))
         for second in range(since, until, 13):
             both.check_window(second)
         if turn % 10 == 0:
@@ -152,4 +182,5 @@ random.seed(1)
 with Server() as server:
     both = Both(server)
     check_noisy_damp(both)
+    check_swing_without_damp(both)
     check_ties_and_settings(both)

@@ -34,6 +34,34 @@ def cell(value):
     return "" if value is None else str(value)
 
 
+def is_clearly_led(zone, window):
+    return any(
+        lag["clear"] and zone in (lag["first"], lag["second"]) and lag["leader"] != zone
+        for lag in window["pairs"]
+    )
+
+
+def count_leads(first, second, windows):
+    lags = [lag for window in windows for lag in window["pairs"]]
+    lags = [lag for lag in lags if (lag["first"], lag["second"]) == (first, second)]
+    by_first, by_second = (
+        [lag["lag_seconds"] for lag in lags if lag["clear"] and lag["leader"] == zone]
+        for zone in (first, second)
+    )
+    typical = None
+    if len(by_first) != len(by_second):
+        more = max(by_first, by_second, key=len)
+        typical = min(statistics.median_low(more), statistics.median_high(more), key=abs)
+    return {
+        "first": first,
+        "second": second,
+        "first_led": len(by_first),
+        "second_led": len(by_second),
+        "unjudged": sum(lag["zero_lag_correlation"] is None for lag in lags),
+        "typical_lag_seconds": typical,
+    }
+
+
 class Model:
     def __init__(self):
         self.settings = {}
@@ -124,7 +152,29 @@ class Model:
         sources = sorted(zone for zone in leads if all(leads[zone]) and zone in clear_leaders)
         return self.edges(start) | {"pairs": lags, "likely_sources": sources}
 
+    def starts_between(self, since, until):
+        return sorted({self.start_of(at) for at in range(since, until)})
+
     def export(self, first, second, since, until):
-        starts = sorted({self.start_of(at) for at in range(since, until)})
+        starts = self.starts_between(since, until)
         rows = [self.lag(first, second, start) | self.edges(start) for start in starts]
         return [{name: cell(value) for name, value in row.items()} for row in rows]
+
+    def report(self, since, until):
+        """Counts the windows' answers, as a grower would by hand."""
+        windows = [self.window(start) for start in self.starts_between(since, until)]
+        zones = []
+        for zone in sorted({zone for pair in self.pairs for zone in pair}):
+            source = [window for window in windows if zone in window["likely_sources"]]
+            led = [window for window in windows if is_clearly_led(zone, window)]
+            zones.append({"zone": zone, "source_windows": len(source), "led_windows": len(led)})
+        return {
+            "windows": len(windows),
+            "zones": sorted(zones, key=lambda zone: -zone["source_windows"]),
+            "consistent_sources": [
+                zone["zone"]
+                for zone in zones
+                if zone["source_windows"] >= max(3, 3 * zone["led_windows"])
+            ],
+            "pairs": [count_leads(*pair, windows) for pair in sorted(self.pairs)],
+        }
