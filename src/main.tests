@@ -741,6 +741,38 @@ test "a report uses the windows' kept answers, and keeps those that it works out
   })
 }
 
+test "a report is as of one moment, while readings, the map and the settings change" {
+  with_server(() => {
+    set_up_pair()
+    post_pair(nine, spell_1 + spell_1 + spell_1, spell_2 + spell_2 + spell_2)
+    before = grower().get("/changes").json_at("revision")
+    change = each(0..3)
+    changed_zones = ["b 3 0, a 0 3", "", "a 0 0, b 0 0"][change]
+    replies = simulate(only: [], () => tasks.map_index(3, i => {
+      if i == 0 {
+        // Each of these changes all three windows at once.
+        match change {
+          0 => expect post_series("b", nine, spell_0 + spell_0 + spell_0).status() == 200
+          1 => expect grower().delete("/neighbors/a/b").status() == 204
+          else => retune(`{"max_lag_steps":0}`)
+        }
+      }
+
+      report(0, 30)
+    }))
+
+    after = grower().get("/changes").json_at("revision")
+    expect replies[0].json_at("revision") == after
+    for reply in replies {
+      if reply.json_at("revision") == before {
+        expect zones_in(reply) == ["a 3 0", "b 0 3"]
+      } else {
+        expect reply.json_at("revision") == after and zones_in(reply).join(", ") == changed_zones
+      }
+    }
+  })
+}
+
 test "an empty range or map has an empty report, and a bad range is refused" {
   with_server(() => {
     expect report(0, 1).int_at("windows") == 1 and zones_in(report(0, 1)) == []
