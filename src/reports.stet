@@ -1,4 +1,5 @@
 // The routes that report lags and likely sources.
+import backoff
 import csv
 import error
 import json { Json }
@@ -19,6 +20,12 @@ pub fn add_routes(edit router: http.Router<Text>) {
   router.with(http.Options { slow: :finish }, group => {
     group.read("GET /windows/:at", show_window)
     group.read("GET /neighbors/:first/:second/lags.csv", export_lags)
+  })
+
+  // The largest report takes about a minute, and `slow` doesn't cover the work of filling the
+  // cache. That's done in time slices, and may use 40 times `cpu` in all, which makes it two
+  // minutes.
+  router.with(http.Options { time_limit: 2m, cpu: 3s }, group => {
     group.read("GET /sources", report_sources)
   })
 }
@@ -169,8 +176,13 @@ data Report is Json {
 fn report_sources(_: Staff<Text>, period: Period) -> Report {
   period.check_order()
 
-  // Every window is read from this one state, whatever is saved while they're worked out.
-  state = database.state()
+  // When the store merges its files, it may drop a state that later changes have replaced, and
+  // reading that fails. The answers so far are kept, so starting again from a new one costs little.
+  backoff.retry(() => report_on(database.state(), period))
+}
+
+// Every window is read from this one state, whatever is saved while they're worked out.
+fn report_on(state: Frozen<State>, period: Period) -> Report {
   pairs = state.pairs()
   windows = reported_windows(state.tuning.grid(), period, pairs.size) else fail error.bad_request(
     "a report can have at most 3,000 windows, and at most 15,000 windows times pairs",

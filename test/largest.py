@@ -1,5 +1,5 @@
 #!/usr/bin/env python3
-"""Sends the built server the largest batch, the largest window and a year's export."""
+"""Sends the built server the largest batch and window, and a year's export and report."""
 import csv
 import itertools
 import random
@@ -11,11 +11,11 @@ from support.server import Server, timestamp
 LARGEST_BATCH = 5_000
 
 
-def post_minutes(server, zone, values):
+def post_minutes(server, zone, values, first_minute=0):
     for at in range(0, len(values), LARGEST_BATCH):
         readings = [
             {"at": timestamp(60 * minute), "humidity": value}
-            for minute, value in enumerate(values[at:at + LARGEST_BATCH], at)
+            for minute, value in enumerate(values[at:at + LARGEST_BATCH], first_minute + at)
         ]
         batch = {"sensor": "s" * 64, "readings": readings}
         assert server.json("POST", f"/zones/{zone}/readings", batch)["changed"] == len(readings)
@@ -37,6 +37,24 @@ def check_series(server, zone, values, since, until):
     assert all(abs(saved - sent) < 0.0051 for (_, saved), sent in zip(listed, values[since:]))
 
 
+def check_report(server, windows, window_steps, lags):
+    """`lags` has the steps by which each pair's first zone leads, in every window."""
+    period = f"from={timestamp(0)}&to={timestamp(60 * window_steps * windows)}"
+    report = server.json("GET", f"/sources?{period}")
+    assert report["windows"] == windows and report["consistent_sources"] == [min(lags)[0]]
+    assert report["pairs"] == [
+        {
+            "first": first,
+            "second": second,
+            "first_led": windows,
+            "second_led": 0,
+            "unjudged": 0,
+            "typical_lag_seconds": 60 * lag,
+        }
+        for (first, second), lag in sorted(lags.items())
+    ]
+
+
 def check_export(server, window_steps, lag):
     """Exports 3,000 full windows, in which one zone follows the other by `lag` steps."""
     minutes = 3_000 * window_steps
@@ -54,6 +72,7 @@ def check_export(server, window_steps, lag):
     rows = list(csv.reader(sheet.decode().splitlines()))[1:]
     assert len(rows) == 3_000
     assert all(row[5:8] == [f"{lag}", f"{60 * lag}", "1.000000"] for row in rows)
+    check_report(server, 3_000, window_steps, {("ahead", "behind"): lag})
     server.call("DELETE", "/neighbors/ahead/behind")
 
 
