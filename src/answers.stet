@@ -35,6 +35,8 @@ pub fn work_out(state: State, window: Window, pairs: [Pair]) -> List<Link> {
     if link.fit?.lag is some(lag) { lag.abs() <= state.tuning.max_lag_steps }
   }
 
+  claim every link in result { link.is_no_worse_than_zero() }
+
   var samples = Map<Text, Samples>()  // Each zone is read once, however many neighbors it has.
   for pair in pairs {
     invariant every zone, found in samples { samples_of(state, zone, window) == found }

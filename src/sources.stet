@@ -1,4 +1,6 @@
 // Deciding which zones are likely sources of the damp, from one window's lags.
+part proofs/sources
+
 import json { Json }
 import ./correlation { Correlation, Millionths }
 import ./lags { Fit }
@@ -26,6 +28,26 @@ pub data Thresholds { min_correlation: Correlation, min_gain: Gain }
 // Whether a zone leads, and its lag fits so much better than none that it isn't just the day's
 // swing, which correlates at every lag.
 pub fn Link.is_clear(self, thresholds: Thresholds) -> Bool {
+  claim never panics
+  claim result
+    == (@fit is some(fit)
+      and fit.lag is some(lag)
+      and lag != 0
+      and fit.correlation >= thresholds.min_correlation
+      and match @zero_lag_correlation {
+        some(at_zero) => fit.correlation.units * 1_000_000
+          >= thresholds.min_gain.units * 1_000_000
+            + (1_000_000 - thresholds.min_gain.units) * at_zero.units
+        none => thresholds.min_gain == 0
+      })
+
+  // If any gain is asked for, a lag that fits no better than none never sends a grower anywhere.
+  claim if result and thresholds.min_gain > 0 {
+    @fit is some(fit)
+      and @zero_lag_correlation is some(at_zero)
+      and (fit.correlation > at_zero or fit.correlation == 1)
+  }
+
   fit = @fit else return false
   if @leader() is none or fit.correlation < thresholds.min_correlation { return false }
   at_zero = @zero_lag_correlation else return thresholds.min_gain == 0
