@@ -33,21 +33,14 @@ pub fn add_routes(edit router: http.Router<Text>) {
 fn show_window(_: Staff<Text>, at: Time) -> WindowView {
   claim if succeeds { result.start <= at < result.end }
 
-  // The answer is asked for from what's saved now, and is shown whole, by that state's settings.
-  claim before answers.for_window(state, window) {
+  // The answer that's sent is for the window that has this time, from what's saved now.
+  claim before window_view(state, window) {
     window == state.tuning.grid().window_of(at)
       and any saved_state.Database<State>.state returned saved { identical(saved, state) }
   }
 
   claim if succeeds {
-    any answers.for_window(state, window) returned answer {
-      result.start == window.start
-        and result.end == window.end
-        and result.revision == answer.revision
-        and result.pairs.size == answer.links.size
-        and (every i, link in answer.links { result.pairs[i] == lag_view(link, state.tuning) })
-        and result.likely_sources == likely_sources(answer.links, state.tuning.thresholds())
-    }
+    any window_view returned view { view == result }
   }
 
   state = database.state()
@@ -174,6 +167,16 @@ data Report is Json {
 }
 
 fn report_sources(_: Staff<Text>, period: Period) -> Report {
+  // The report that's sent is for this period, from a state that was read after it was asked for.
+  claim before report_on(state, wanted) {
+    wanted == period
+      and any saved_state.Database<State>.state returned saved { identical(saved, state) }
+  }
+
+  claim if succeeds {
+    any report_on returned report { report == result }
+  }
+
   period.check_order()
 
   // When the store merges its files, it may drop a state that later changes have replaced, and
@@ -183,13 +186,33 @@ fn report_sources(_: Staff<Text>, period: Period) -> Report {
 
 // Every window is read from this one state, whatever is saved while they're worked out.
 fn report_on(state: Frozen<State>, period: Period) -> Report {
+  claim before window_view(seen, _) { identical(seen, state) }
+  claim if succeeds { result.revision == state.last_revision }
+
+  // What's counted is the answer of each window that the range touches, once, and nothing else.
+  claim before views_of(_, windows) {
+    state.tuning.grid().are_windows_between(windows, period.from, period.to)
+  }
+
+  claim if succeeds {
+    any views_of returned views {
+      result.windows == views.size
+        and result.zones == tally_zones(state.pairs(), views)
+        and result.pairs == tally_pairs(state.pairs(), views)
+    }
+  }
+
+  claim if succeeds {
+    result.consistent_sources == consistent_sources(result.zones)
+  }
+
   pairs = state.pairs()
   windows = reported_windows(state.tuning.grid(), period, pairs.size) else fail error.bad_request(
     "a report can have at most 3,000 windows, and at most 15,000 windows times pairs",
     code: "too_many_windows",
   )
 
-  views = windows.map(window => window_view(state, window))
+  views = views_of(state, windows)
   zones = tally_zones(pairs, views)
   Report {
     windows: views.size,
@@ -200,10 +223,28 @@ fn report_on(state: Frozen<State>, period: Period) -> Report {
   }
 }
 
+fn views_of(state: Frozen<State>, windows: [Window]) -> List<WindowView> {
+  claim if succeeds { result.size == windows.size }
+  claim if succeeds {
+    every i, view in result {
+      any window_view(seen, window) returned found {
+        identical(seen, state) and window == windows[i] and found == view
+      }
+    }
+  }
+
+  windows.map(window => window_view(state, window))
+}
+
 const max_windows_times_pairs = 15_000
 
 // Returns none if there would be too many.
 fn reported_windows(grid: Grid, period: Period, pair_count: Size) -> List<Window>? {
+  claim result == match grid.windows_between(period.from, period.to, 3_000) {
+    some(windows) if windows.size * pair_count <= 15_000 => some(windows)
+    else => none
+  }
+
   windows = try grid.windows_between(period.from, period.to, max_windows)
   if windows.size * pair_count > max_windows_times_pairs { return none }
   windows

@@ -57,6 +57,19 @@ pub data WindowView is Json {
 }
 
 pub fn window_view(state: Frozen<State>, window: Window) -> WindowView {
+  // The answer is the one for this state and window, and is shown whole, by that state's settings.
+  claim before answers.for_window(seen, wanted) { identical(seen, state) and wanted == window }
+  claim if succeeds {
+    any answers.for_window returned answer {
+      result.start == window.start
+        and result.end == window.end
+        and result.revision == answer.revision
+        and result.pairs.size == answer.links.size
+        and (every i, link in answer.links { result.pairs[i] == lag_view(link, state.tuning) })
+        and result.likely_sources == likely_sources(answer.links, state.tuning.thresholds())
+    }
+  }
+
   answer = answers.for_window(state, window)
   WindowView {
     start: window.start,
