@@ -10,6 +10,7 @@ import ./sampling { same_inputs_give_same_samples, samples_in, samples_of }
 import ./series { Pair, Time }
 import ./sources { Link }
 import ./state { same_revision_means_same_inputs, same_setup_has_same_pairs, State }
+import ./tuning { Tuning }
 import ./windows { Samples, Window }
 
 // The best fit of the pair's first zone to its second, by the grower's settings.

@@ -174,6 +174,10 @@ pub proof fn finds_only_saved_readings(state: State, zone: Text, window: Window,
   }
 }
 
+pub spec fn State.has_same_readings(self, other: State) -> Bool {
+  identical(@readings, other.readings)
+}
+
 // A spec function can only rely on a call of code whose result is optional.
 fn State.series_if_it_returns(
   self,

@@ -48,6 +48,17 @@ pub proof fn same_key_means_same_answer(
   }
 }
 
+// Changing `min_gain` leaves the links alone, so `more_gain_adds_no_source` applies to it.
+pub proof fn gain_changes_no_link(one: State, other: State, window: Window, pair: Pair) {
+  require one.has_same_readings(other)
+  require one.tuning == Tuning { ..other.tuning, min_gain: one.tuning.min_gain }
+
+  claim if link_for(one, window, pair) is some(ones)
+      and link_for(other, window, pair) is some(others) {
+    ones == others
+  }
+}
+
 // The cache keeps keys and answers as JSON, which loses nothing of either.
 pub proof fn reads_back(question: Question, links: List<Link>) {
   claim json.try_decode<Question>(json.encode(question)) == question
