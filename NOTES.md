@@ -65,5 +65,7 @@
   if `after` is missing or hasn't been reached.
 - Dashboards have to be reloaded after a restore from a backup. Revisions go back with the data, so
   `/changes` can then leave out windows.
-- Four slow requests for each caller can run on a core, and more get 429. With the largest settings,
-  even a window with no readings is slow. Dashboards only share its work if no reading came between.
+- Slow requests get 429 if too many run at once, and aren't queued. With the largest settings, even
+  a window with no readings is slow. Dashboards only share its work if no reading came between.
+- A long report may start again as of a later moment, if the store drops the data that it was
+  reading. It gets 503 if that happens four times, and the answers so far are still kept.

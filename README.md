@@ -2,8 +2,8 @@
 
 An HTTP service that finds where the damp in a greenhouse starts. Sensors post each zone's humidity,
 late and in any order. For each pair of neighboring zones and each time window, it reports the lag
-at which their series correlate best, and it marks the zones that lead as likely sources.
-NOTES.md has the choices that SPEC.md left open.
+at which their series correlate best, and it marks the zones that clearly lead as likely sources. A
+report names those that do so consistently over a period. NOTES.md has the choices that SPEC.md left open.
 
 ## Running it
 
@@ -22,19 +22,56 @@ its folder. Here, bay 2 turns damp a minute after bay 1:
     grower /neighbors/bay-1/bay-2 -X PUT
     sensor /zones/bay-1/readings --json '{"readings": [
       {"at": "2027-01-07T09:00:00Z", "humidity": 60}, {"at": "2027-01-07T09:01:00Z", "humidity": 85},
-      {"at": "2027-01-07T09:02:00Z", "humidity": 75}, {"at": "2027-01-07T09:03:00Z", "humidity": 62}]}'
+      {"at": "2027-01-07T09:02:00Z", "humidity": 75}, {"at": "2027-01-07T09:03:00Z", "humidity": 62},
+      {"at": "2027-01-07T09:04:00Z", "humidity": 60}]}'
     sensor /zones/bay-2/readings --json '{"readings": [
       {"at": "2027-01-07T09:04:00Z", "humidity": 61}, {"at": "2027-01-07T09:01:00Z", "humidity": 58},
       {"at": "2027-01-07T09:02:00Z", "humidity": 80}, {"at": "2027-01-07T09:03:00Z", "humidity": 73}]}'
     grower /windows/2027-01-07T09:05:00Z
     grower '/neighbors/bay-1/bay-2/lags.csv?from=2027-01-07T09:00:00Z&to=2027-01-07T09:30:00Z'
+    grower '/sources?from=2027-01-07T09:00:00Z&to=2027-01-07T09:30:00Z'
 
 The window's answer is:
 
-    {"start":"2027-01-07T09:00:00.000Z","end":"2027-01-07T09:10:00.000Z","revision":10,
+    {"start":"2027-01-07T09:00:00.000Z","end":"2027-01-07T09:10:00.000Z","revision":11,
      "pairs":[{"first":"bay-1","second":"bay-2","lag_steps":1,"lag_seconds":60,
-               "correlation":0.996135,"leader":"bay-1"}],
+               "correlation":0.996135,"leader":"bay-1",
+               "zero_lag_correlation":-0.165562,"clear":true}],
      "likely_sources":["bay-1"]}
+
+The report covers that window and two with no readings. One isn't enough for a consistent source:
+
+    {"windows":3,"revision":11,
+     "zones":[{"zone":"bay-1","source_windows":1,"led_windows":0},
+              {"zone":"bay-2","source_windows":0,"led_windows":1}],
+     "consistent_sources":[],
+     "pairs":[{"first":"bay-1","second":"bay-2","first_led":1,"second_led":0,"unjudged":2,
+               "typical_lag_seconds":60}]}
+
+## Clear leads
+The day's swing moves every zone together, so every lag correlates near 1, and noise picks the best.
+Real damp fits much better at its lag than at lag 0. So a pair is only `clear` if it has a leader,
+its correlation is at least `min_correlation`, and
+
+    correlation - zero_lag_correlation >= min_gain * (1 - zero_lag_correlation)
+
+With the default `min_gain` of 0.3, the lag has to make up 30% of what lag 0 falls short of 1. Raise
+it if the swing still names sources, or lower it to catch fainter damp. At 0, any lead that's strong
+enough is clear, and otherwise a pair with no correlation at lag 0 never is. A likely source has at
+least one clear lead, and leads every neighbor that it correlates with by `min_correlation`.
+
+A clear lead is one simple rule. It can miss faint damp, and it can be fooled by chance.
+
+## Reading a report
+| Field | Meaning |
+|-|-|
+| `windows` | How many windows the range touches. They're all judged by the current map and settings |
+| `revision` | Pass it to `/changes` as `after`, to hear of any change that the report doesn't show |
+| `zones` | Each zone on the map, with the windows in which it's a likely source (`source_windows`), and those in which some neighbor clearly leads it (`led_windows`). The most often a source is first, and ties are by name |
+| `consistent_sources` | The zones whose `source_windows` is at least 3, and at least three times their `led_windows` |
+| `pairs` | Each pair, with the windows in which either zone clearly leads (`first_led`, `second_led`), and those with no correlation at lag 0 (`unjudged`). `typical_lag_seconds` is the median of the clear lags in the direction that led more often, or null if neither did |
+
+A pair that's mostly `unjudged` has a silent or stuck sensor, or needs a longer `step_seconds`.
 
 ## Routes
 A sensor's token can only use the first, and `GET /healthz` needs none. Times are in RFC 3339, and a
@@ -48,6 +85,7 @@ range includes `from` but not `to`. An error is `{"error": code, "message": text
 | `GET /neighbors` | Lists the pairs |
 | `GET /windows/:time` | The lags and likely sources of the window that has this time |
 | `GET /neighbors/:first/:second/lags.csv?from&to` | A pair's lag table, with a row for each window that the range touches, up to 3,000 |
+| `GET /sources?from&to` | The report on the windows that the range touches. There can be 3,000, and windows times pairs can be 15,000 |
 | `GET /events` | Sends a server-sent event named `changed` at once, and again whenever an answer may have changed |
 | `GET /changes?after` | What to ask at each event. It lists up to 100 `windows` that changed after that revision, or says that `all` may have. Pass its `revision` as the next `after`, at once if there's `more` |
 | `GET`, `PATCH /settings` | Shows or changes the settings below. A change applies to past windows too |
@@ -59,10 +97,16 @@ range includes `from` but not `to`. An error is `{"error": code, "message": text
 | `max_lag_steps` | 30 | 0 to 360 | The limit on a lag, in either direction |
 | `min_overlap_steps` | 30 | 3 to 1,440 | How many samples have to line up for a lag to count |
 | `min_correlation` | 0.7 | above 0, up to 1 | How strong a correlation has to be to count toward a source |
+| `min_gain` | 0.3 | 0 to 1, with at most six places | How much better than lag 0 a lead has to fit to be clear |
 
 With the largest settings and a reading a minute, a window of 1,000 pairs took 4 s to work out and
-1 ms to serve again, and an export of 3,000 windows took 16 s. More readings take longer, and a
-request is stopped after two minutes. If too many slow ones run at once, the rest get 429.
+1 ms to serve again, and an export of 3,000 windows took 16 s. The largest report took about a
+minute. It uses and keeps the windows' answers, so asking again took under 0.1 s. More readings take
+longer, and a request is stopped after two minutes, or a single window after 10 s of work. If too
+many slow ones run at once, the rest get 429.
+
+Data from before `min_gain` opens with it at 0.3. Reload any open dashboards after that upgrade, and
+keep a copy of the data if you may go back, since the earlier build refuses data with the setting.
 
 ## What's proved, and what's only tested
 The numbers are those of the rules in NOTES.md. A proof covers every input, for the requests that
@@ -87,12 +131,20 @@ Proved:
   asks the cache for the revision that's saved then, and fills it from the same data. So whatever is
   saved between two requests, they only share an entry if they should get the same answer.
   A change only gives a window a new revision if one of those three is different afterward.
-- **Sources (6).** A zone is a likely source exactly if it correlates with some neighbor by at least
-  the grower's `min_correlation`, and leads every neighbor that it does.
+- **Sources (6).** A pair is clear exactly by the rule above, with the grower's settings and the
+  correlation at lag 0. A zone is a likely source exactly if it has a clear lead, and leads every
+  neighbor that it correlates with by at least the grower's `min_correlation`.
 - **Readings (7).** A batch is only given a receipt once it's been recorded under the zone, sensor
   and times that were sent. It changes no other reading, and no route can remove one. Unless one
   corrects another, the same readings give the same lags and sources, in any order and any batches,
   however often they're sent.
+- **Reports (8, 10).** A report counts the answer of each window that its range touches, once, and
+  as `/windows` would show it. They all come from one state, which is read after the request came,
+  and `revision` is that state's. It lists each zone of the map once and in order, and each pair.
+  Its counts, consistent sources and medians are as described above. A typical lag is a clear lag
+  that one of those windows has in that pair's place.
+- **`min_gain` (9).** It changes no lag or correlation. At 0, a zone is a likely source exactly if
+  it correlates strongly with some neighbor, and leads all that it does. Raising it never adds one.
 - **The map and the settings.** If a request to add or remove a pair succeeds, that's done,
   whichever zone it names first, and no other pair changes. If a patch of the settings does, those
   that are saved are the earlier ones with that patch applied.
@@ -102,19 +154,20 @@ The proofs stop at these, which are only tested:
   request. Tests crash the server, cut the power and fail the disk.
 - **Finding a window's readings.** That the store's walk misses none in the range is tested at each
   edge, and on a year of readings after a crash. The prover doesn't know the order of these keys.
-- **The cache.** It's trusted to return what was put in under the same key, so rules 2, 3, 5 and 6
-  rest on that for a kept answer. Tests race it with late readings and new settings.
+- **The cache.** It's trusted to return what was put in under the same key, so rules 2, 3, 5, 6
+  and 8 to 10 rest on that for a kept answer. Tests race it with late readings and new settings.
 - **What comes in and goes out.** That's reading a request or a patch, rounding its humidities
   to two places, and writing the JSON and the CSV's cells.
 
 Also only tested:
 - That swapping two zones only changes the lag's sign.
+- That earlier data opens, and that `/changes` lists all that came after a revision.
 - That an answer is kept while its revision stays the same, the list of readings, the counts in a
   receipt, the events, and who may use each route.
 
-test/reference.py compares the built server's receipts, answers, exports and lists of changed
-windows with a plain version in Python, exactly, with many ties, and as the map and the settings
-change.
+test/reference.py compares the built server's receipts, answers, exports, reports and lists of
+changed windows with a plain version in Python, exactly, with many ties, and as the map and the
+settings change. slow/largest_reports.py runs the largest reports, and isn't part of the gate.
 
 Checked at run time: the ranges of inputs, the limit on pairs, and that a pair is two different
 zones in the order of their names.
