@@ -3,7 +3,8 @@
 An HTTP service that finds where the damp in a greenhouse starts. Sensors post each zone's humidity,
 late and in any order. For each pair of neighboring zones and each time window, it reports the lag
 at which their series correlate best, and it marks the zones that clearly lead as likely sources. A
-report names those that do so consistently over a period. NOTES.md has the choices that SPEC.md left open.
+report names those that do so consistently over a period.
+NOTES.md has the choices that SPEC.md left open.
 
 ## Running it
 

@@ -41,7 +41,7 @@ pub fn Link.is_clear(self, thresholds: Thresholds) -> Bool {
         none => thresholds.min_gain == 0
       })
 
-  // If any gain is asked for, a lag that fits no better than none never sends a grower anywhere.
+  // If any gain is asked for, a clear lead fits better than lag 0 does, or else perfectly.
   claim if result and thresholds.min_gain > 0 {
     @fit is some(fit)
       and @zero_lag_correlation is some(at_zero)
