@@ -1,9 +1,7 @@
 # Notes
 
 ## Open questions about the spec
-- **Should dashboards notice the upgrade that brought `min_gain`?** Earlier data gets 0.3, which can
-  take a likely source from a past window, but its revisions stay as they were. So `/changes` lists
-  nothing, and a dashboard has to be reloaded, as after a restore, unless a setting is changed.
+None.
 
 ## Rules that must always hold
 1. Every timestamp belongs to exactly one window, which starts at or before it and ends after it.
@@ -19,6 +17,9 @@
 9. With `min_gain` 0, a likely source is any zone that correlates strongly with some neighbor, and
    leads every neighbor that it does. Raising `min_gain` never adds one.
 10. A typical lag is one that a window in the range reports for that pair.
+11. An offset never changes a stored reading, so setting it back to 0 gives the lags and sources
+    that there would be without it.
+12. An offset changes nothing for a pair that doesn't have its zone.
 
 ## Other rules
 - One server is for one business, whose growers share all of its zones. Any sensor's token can post
@@ -31,6 +32,10 @@
 - Humidity is rounded to two places. A reading with the same zone, sensor and time replaces the last
   one, even in the same batch, where only the last can count as `changed`. If a batch leaves a
   window's readings as they were, its answer is kept, and no event is sent for it.
+- A reading's window and step are those of its `at` plus its sensor's offset. That's also the window
+  that a late one changes, and that `/changes` lists, even if it's just outside the years 1 to 9998.
+- Each offset that isn't 0 counts toward the 1,000, even if its sensor has never posted, or its zone
+  isn't on the map. Changing any of them gives every window a new revision.
 - Windows follow one another from the start of 1970 in UTC, and ignore local time.
 - A zone's sample for a step is the mean of all of its sensors' readings in that step, rounded to
   two places, with a half going to the even side. A step with none is left out, and not filled in.
@@ -61,10 +66,11 @@
 - A window that hasn't ended has an answer too, from its readings so far.
 - A request that's already running when a reading is accepted may get the answer from before it.
 - An event means that some window's answer may have changed. It's sent without working that out, and
-  several changes may share one. `/changes` says `all` after a change to the map or the settings, and
-  if `after` is missing or hasn't been reached.
+  several changes may share one. `/changes` says `all` after a change to the map, the settings or an
+  offset, and if `after` is missing or hasn't been reached.
 - Dashboards have to be reloaded after a restore from a backup. Revisions go back with the data, so
-  `/changes` can then leave out windows.
+  `/changes` can then leave out windows. The same goes for the upgrade that brought `min_gain`,
+  which can take a likely source from a past window without changing its revision.
 - Slow requests get 429 if too many run at once, and aren't queued. With the largest settings, even
   a window with no readings is slow. Dashboards only share its work if no reading came between.
 - A long report may start again as of a later moment, if the store drops the data that it was
