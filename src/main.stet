@@ -8,6 +8,7 @@ import server/http
 import server/saved_state
 import server/saved_state_disk
 import ./access
+import ./clock_routes
 import ./events
 import ./neighbors
 import ./readings
@@ -16,6 +17,7 @@ import ./state { database }
 import ./tuning_routes
 
 fn add_routes(edit router: http.Router<Text>) {
+  clock_routes.add_routes(edit router)
   events.add_routes(edit router)
   neighbors.add_routes(edit router)
   readings.add_routes(edit router)

@@ -800,10 +800,120 @@ test "a report has at most 3,000 windows, and 15,000 windows times pairs" {
   })
 }
 
+fn put_clock(zone: Str, name: Str, body: Str) -> Reply {
+  grower().put("/zones/{zone}/sensors/{name}/clock", body)
+}
+
+fn put_offset(zone: Str, name: Str, seconds: Int) -> Reply {
+  put_clock(zone, name, json.object().put("offset_seconds", seconds).finish())
+}
+
+fn set_offset(zone: Str, name: Str, seconds: Int) {
+  expect put_offset(zone, name, seconds).status() == 204
+}
+
+fn listed_clocks() -> List<Text> {
+  items_of(grower().get("/clocks"), "clocks", ["zone", "sensor", "offset_seconds"])
+}
+
+fn last_revision() -> Text { grower().get("/changes").json_at("revision") }
+
+test "offsets are listed by zone and then sensor, replace earlier ones, and survive a crash" {
+  with_server(() => {
+    expect grower().get("/clocks").body == `{"clocks":[]}`
+    set_offset("b", "main", 1)
+    expect grower().get("/clocks").body
+      == `{"clocks":[{"zone":"b","sensor":"main","offset_seconds":1}]}`
+
+    set_offset("a-1", "main", 2)
+    set_offset("a", "spare", 3)
+    set_offset("a", "main", 4)
+    set_offset("a", "spare", -5)
+    set_offset("b", "main", 0)
+    kill()
+    start([])
+    expect listed_clocks() == ["a main 4", "a spare -5", "a-1 main 2"]
+  })
+}
+
+test "a dashboard is told of a new offset, and not of one that a sensor already has" {
+  with_server(() => {
+    dashboard = grower().stream("/events")
+    expect dashboard.next(2s).header("event") == "changed"
+    set_offset("b", "main", 0)
+    expect dashboard.read_for(5s).is_empty() and last_revision() == "0"
+
+    for seconds in [120, -120, 0] {
+      seen = last_revision()
+      set_offset("b", "main", seconds)
+      expect dashboard.next(2s).header("event") == "changed"
+      expect changes_after(seen).json_at("all") == "true"
+
+      revised = last_revision()
+      set_offset("b", "main", seconds)
+      expect dashboard.read_for(5s).is_empty() and last_revision() == revised
+    }
+  })
+}
+
+// Zone a's damp spell starts at 09:02, and b's seems to start at 09:01.
+const spell: List<Int> = [60, 60, 85, 75, 62, 60]
+
+fn post_spells(minutes_later: Int = 0) {
+  expect post_series("a", nine + minutes_later + 2, spell).status() == 200
+  expect post_series("b", nine + minutes_later + 1, spell).status() == 200
+}
+
+fn lag_at_nine() -> Int { window_at(nine).int_at("pairs.0.lag_steps") }
+
+test "an offset is a whole number of seconds up to an hour, and is only for growers" {
+  with_server(() => {
+    set_up_pair()
+    post_spells()
+    seen = last_revision()
+    for bad in ["3601", "-3601", "1.5", `"60"`, "null"] {
+      expect put_clock("b", "main", "\{\"offset_seconds\":{bad}}").status() == 400
+    }
+
+    expect put_clock("b", "main", `{}`).status() == 400
+    expect sensor().put("/zones/b/sensors/main/clock", `{"offset_seconds":60}`).status() == 403
+    expect sensor().get("/clocks").status() == 403
+    expect put_offset("b", "Main", 60).status() == 404
+    expect put_offset("B", "main", 60).status() == 404
+    expect listed_clocks() == [] and last_revision() == seen
+
+    for seconds in [3_600, -3_600] {
+      set_offset("c", "main", seconds)
+      expect listed_clocks() == ["c main {seconds}"] and lag_at_nine() == -1
+    }
+  })
+}
+
+test "there can be 1,000 offsets that aren't 0" {
+  set_time_limit(2m)
+  with_server(() => {
+    for i in 0..1_000 { set_offset("z{i % 7}", "s{i}", 1) }
+    seen = last_revision()
+    expect put_offset("b", "main", 1).status() == 409
+    set_offset("b", "main", 0)
+    expect last_revision() == seen and grower().get("/clocks").int_at("clocks.size") == 1_000
+
+    set_offset("z0", "s0", 2)
+    set_offset("z0", "s0", 0)
+    set_offset("b", "main", 1)
+
+    // Of growers who ask for the last place at once, just one gets it.
+    set_offset("b", "main", 0)
+    statuses = tasks.map_index(3, i => put_offset("c", "s{i}", 1).status())
+    expect statuses.sorted() == [204, 409, 409]
+  })
+}
+
 // Creates a pair of neighbors with readings. Every grower shares them.
 fn set_up_customer(name: Str) -> Customer {
   connect("{name}-a", "{name}-b")
   expect post_series("{name}-a", 0, [50, 60]).status() == 200
+  set_offset("{name}-a", "main", 60)
   expect get_series("{name}-a", 0, 2).status() == 200
   expect window_at(0).status() == 200
   expect export("{name}-a", "{name}-b", 0, 2).status() == 200

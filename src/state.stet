@@ -6,6 +6,7 @@ part proofs/arrivals, proofs/revisions
 
 import server/saved_state { Tx }
 import server/store
+import ./clocks { Offset }
 import ./series { Humidity, Name, Pair, Reading, Time }
 import ./tuning { Tuning }
 import ./windows { Window }
@@ -16,12 +17,19 @@ pub type ReadingKey = (Text, Moment, Text)
 // A row that only says that its key's two zones are neighbors.
 data Border {}
 
+// A sensor's zone and name.
+pub type SensorKey = (Text, Text)
+
+// A sensor whose offset is 0 has no row.
+pub type SavedOffset = Offset where it != 0
+
 pub type State {
   readings: store.Table<ReadingKey, Humidity, store.OnDisk> = store.Table(),
   neighbors: store.Table<(Text, Text), Border> = store.Table(),  // by `border_key`
+  offsets: store.Table<SensorKey, SavedOffset> = store.Table(),
   pub readonly tuning: Tuning = Tuning {},
   pub readonly last_revision: Int = 0,
-  // The revision of the last change to the neighbors or the settings, which affect every window.
+  // The revision of the last change to the map, the settings or an offset. It's every window's.
   pub readonly setup_revision: Int = 0,
   // The revision of the last change to a window's readings, by the window's start.
   window_revisions: store.Table<Moment, Int, store.OnDisk, RevisionIndexes> = store.Table(),
@@ -230,10 +238,31 @@ pub fn State.retune(edit self, tuning: Tuning) {
   @revise_every_window()
 }
 
+// Each offset that isn't 0, by zone and then sensor.
+pub fn State.all_offsets(self) -> List<(SensorKey, SavedOffset)> { @offsets.all().to_list() }
+
+pub fn State.offset_of(self, zone: Str, sensor: Str) -> Offset {
+  @offsets.get((zone, sensor)) else 0
+}
+
+pub fn State.set_offset(edit self, zone: Name, sensor: Name, offset: Offset) {
+  if offset == @offset_of(zone, sensor) { return }
+  if offset == 0 { @offsets.remove((zone, sensor)) } else { @offsets.put((zone, sensor), offset) }
+  @revise_every_window()
+}
+
 pub State is saved_state.Stored {
   fn rules(before: State, after: State, edit tx: Tx) {
     // A new table won't compile until it's listed here. Give it a rule, or write `name: _`.
-    State { readings, neighbors, tuning, last_revision, setup_revision, window_revisions } = after
+    State {
+      readings,
+      neighbors,
+      offsets,
+      tuning,
+      last_revision,
+      setup_revision,
+      window_revisions,
+    } = after
 
     none_removed = readings.all_changes(before.readings, (_, _, saved) => saved is not none)
     kept_readings = tx.keeps_rule("a reading is never removed", none_removed)
@@ -248,12 +277,13 @@ pub State is saved_state.Stored {
     kept_windows = tx.keeps_rule("a new reading gives its window a new revision", windows_revised)
     proved require kept_windows
 
-    is_same_setup =
-      tuning == before.tuning and neighbors.all_changes(before.neighbors, (_, _, _) => false)
+    is_same_setup = tuning == before.tuning
+      and neighbors.all_changes(before.neighbors, (_, _, _) => false)
+      and offsets.all_changes(before.offsets, (_, _, _) => false)
     setup_revised = before.last_revision < setup_revision <= last_revision
       or (is_same_setup and setup_revision == before.setup_revision)
     kept_setup =
-      tx.keeps_rule("a new map or setting gives every window a new revision", setup_revised)
+      tx.keeps_rule("a new map, setting or offset gives every window a new revision", setup_revised)
     proved require kept_setup
 
     only_new = window_revisions.all_changes(before.window_revisions, (_, _, saved) => {
@@ -283,6 +313,12 @@ pub State is saved_state.Stored {
       "there are at most 1,000 pairs",
       neighbors.size() <= 1_000,
       message: "There can be at most 1,000 pairs of neighbors.",
+    )
+
+    tx.guard_rule(
+      "there are at most 1,000 offsets",
+      offsets.size() <= 1_000,
+      message: "There can be at most 1,000 sensors whose offset isn't 0.",
     )
   }
 }

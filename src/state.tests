@@ -54,11 +54,13 @@ test "a new reading gives its window a new revision" {
   })
 }
 
-test "a new map or setting gives every window a new revision" {
+test "a new map, setting or offset gives every window a new revision" {
   tuning = Tuning { max_lag_steps: 5 }
   expect is_allowed(State {}, state => state.retune(tuning))
   expect not is_allowed(State {}, state => state.tuning = tuning)
   expect not is_allowed(State {}, state => state.neighbors.insert(("a", "b"), Border {}))
+  expect is_allowed(State {}, state => state.set_offset("a", "main", 60))
+  expect not is_allowed(State {}, state => state.offsets.put(("a", "main"), 60))
 }
 
 test "a revision is never used again" {
