@@ -30,10 +30,13 @@ fn minute(count: Int) -> Moment {
 
 data Sent is Json { at: Moment, humidity: Int }
 
-// Posts a reading for each minute, from `first_minute` on.
+// A reading for each minute, from `first_minute` on.
+fn each_minute(first_minute: Int, values: [Int]) -> List<Sent> {
+  List.filled_by(values.size, i => Sent { at: minute(first_minute + i), humidity: values[i] })
+}
+
 fn post_series(zone: Str, first_minute: Int, values: [Int]) -> Reply {
-  sent =
-    List.filled_by(values.size, i => Sent { at: minute(first_minute + i), humidity: values[i] })
+  sent = each_minute(first_minute, values)
   sensor().post("/zones/{zone}/readings", json.object().put("readings", sent).finish())
 }
 
@@ -906,6 +909,159 @@ test "there can be 1,000 offsets that aren't 0" {
     set_offset("b", "main", 0)
     statuses = tasks.map_index(3, i => put_offset("c", "s{i}", 1).status())
     expect statuses.sorted() == [204, 409, 409]
+  })
+}
+
+const b_leads = `-1 "b" 1.000000 0.104150 true`
+const a_leads = `1 "a" 1.000000 0.104150 true`
+
+test "a slow clock names the wrong source, until it's given an offset" {
+  with_server(() => {
+    set_up_pair()
+    post_spells()
+    expect lead_of(0) == b_leads and sources_at_nine() == `["b"]`
+
+    seen = last_revision()
+    set_offset("b", "main", 120)
+    for _ in 0..2 {
+      expect lead_of(0) == a_leads and sources_at_nine() == `["a"]`
+      expect changes_after(seen).json_at("all") == "true" and listed_clocks() == ["b main 120"]
+      kill()
+      start([])
+    }
+
+    set_offset("b", "main", 0)
+    expect lead_of(0) == b_leads and sources_at_nine() == `["b"]` and listed_clocks() == []
+  })
+}
+
+test "an offset moves each reading to the step that has its corrected time" {
+  with_server(() => {
+    set_up_pair()
+    post_spells()
+    for (seconds, lag) in [(59, -1), (60, 0), (119, 0), (-1, -2)] {
+      set_offset("b", "main", seconds)
+      expect lag_at_nine() == lag
+      if lag == 0 { expect sources_at_nine() == "[]" }
+    }
+
+    set_offset("b", "main", 0)
+    set_offset("a", "main", -120)
+    expect lag_at_nine() == 1
+    set_offset("b", "main", 60)
+    set_offset("a", "main", 60)
+    expect lag_at_nine() == -1 and listed_clocks() == ["a main 60", "b main 60"]
+  })
+}
+
+test "an offset moves just its own sensor's readings" {
+  with_server(() => {
+    set_up_pair()
+    post_spells()
+    batch = json.object().put("sensor", "spare").put("readings", each_minute(nine + 3, spell))
+    expect sensor().post("/zones/b/readings", batch.finish()).status() == 200
+    expect lead_of(0).starts_with(`1 "a" 0.533562`) and sources_at_nine() == "[]"
+
+    set_offset("b", "main", 120)
+    expect lead_of(0) == a_leads and sources_at_nine() == `["a"]`
+    set_offset("b", "main", 0)
+    set_offset("b", "spare", -120)
+    expect lead_of(0) == b_leads and sources_at_nine() == `["b"]`
+  })
+}
+
+test "an offset covers later readings, which are still listed and corrected by their own times" {
+  with_server(() => {
+    set_up_pair()
+    set_offset("b", "main", 120)
+    post_spells()
+    expect lead_of(0) == a_leads and sources_at_nine() == `["a"]`
+    expect items_of(get_series("b", nine + 1, nine + 3), "readings", ["at", "humidity"])
+      == ["2027-01-07T09:01:00.000Z 60.00", "2027-01-07T09:02:00.000Z 60.00"]
+
+    revision = window_at(nine).int_at("revision")
+    set_offset("b", "main", 120)
+    expect window_at(nine).int_at("revision") == revision
+
+    expect post_series("b", nine + 3, [80]).int_at("changed") == 1
+    expect get_series("b", nine, nine + 10).int_at("readings.size") == 6
+    expect lead_of(0) == `1 "a" 0.992023 0.045505 true`
+  })
+}
+
+test "an offset applies to reports and exports" {
+  with_server(() => {
+    set_up_pair()
+    for minutes_later in [0, 10, 20] { post_spells(minutes_later) }
+    expect report(0, 30).json_at("consistent_sources") == `["b"]`
+    expect pairs_in(report(0, 30)) == ["a b 0 3 0 -60"]
+
+    set_offset("b", "main", 120)
+    expect report(0, 30).json_at("consistent_sources") == `["a"]`
+    expect zones_in(report(0, 30)) == ["a 3 0", "b 0 3"]
+    expect pairs_in(report(0, 30)) == ["a b 3 0 0 60"]
+    rows = csv.rows(export("b", "a", nine, nine + 30).body, ',')[1..]
+    expect rows.map(row => "{row[2]} {row[5]}") == ["a -1", "a -1", "a -1"]
+  })
+}
+
+test "a late reading changes the window that its offset puts it in, and no other" {
+  with_server(() => {
+    off = each(-60, -10, 10, 60)  // in minutes
+    set_up_pair()
+    set_offset("b", "main", 60 * off)
+    _ = post_series("a", nine + 2, spell)
+    _ = post_series("b", nine + 3 - off, spell)
+    expect lead_of(0) == a_leads and is_worked_out(nine - off)
+
+    seen = last_revision()
+    _ = post_series("b", nine + 5 - off, [80])
+    expect starts_in(changes_after(seen)) == ["2027-01-07T09:00:00.000Z"]
+    expect lead_of(0) == `1 "a" 0.992023 0.045505 true` and not is_worked_out(nine - off)
+  })
+}
+
+test "an offset may move a reading out of the years 1 to 9998, and its window can still be read" {
+  with_server(() => {
+    retune(each(`{"window_steps":60}`, `{"window_steps":1440,"step_seconds":3600}`))
+    connect("a", "b")
+    (at, seconds) = each(("0001-01-01T00:00:00Z", -3_600), ("9998-12-31T23:59:59.999999Z", 3_600))
+    set_offset("a", "main", seconds)
+    batch = "\{\"readings\":[\{\"at\":\"{at}\",\"humidity\":50}]}"
+    expect sensor().post("/zones/a/readings", batch).status() == 200
+
+    changes = changes_after("3")
+    (from, to) = (changes.text_at("windows.0.start"), changes.text_at("windows.0.end"))
+    expect grower().get("/windows/{from}").int_at("revision") == 4
+    expect grower().get("/sources?from={from}&to={to}").int_at("windows") == 1
+  })
+}
+
+test "an offset and a late reading may come at once, while their window is being read" {
+  with_server(() => {
+    set_up_pair()
+    _ = post_series("a", nine + 2, spell)
+    simulate(only: [], () => {
+      _ = tasks.map_index(4, i => {
+        if i == 0 { set_offset("b", "main", 600) }
+        if i == 1 { expect post_series("b", nine - 7, spell).status() == 200 }
+        expect window_at(nine).json_at("pairs.0.lag_steps") is "null" | "1"
+      })
+    })
+
+    expect lead_of(0) == a_leads
+  })
+}
+
+test "whatever fails, the answer is the one for the offset that was saved" {
+  with_server(() => {
+    set_up_pair()
+    post_spells()
+    expect lead_of(0) == b_leads
+    reply = simulate(() => put_offset("b", "main", 120))
+    is_saved = listed_clocks() == ["b main 120"]
+    expect is_saved or reply.end is not :status(204)
+    expect lead_of(0) == if is_saved { a_leads } else { b_leads }
   })
 }
 

@@ -1,6 +1,7 @@
 // Turns a zone's saved readings into a window's samples.
 part proofs/sampling
 
+import ./clocks { corrected, span_sent }
 import ./series { Time }
 import ./state { same_inputs_have_same_readings, ReadingKey, Readings, State }
 import ./windows { Grid, mean_of, Sample, Sampler, Samples, Window }
@@ -37,7 +38,9 @@ pub fn samples_in(state: State, zone: Str, window: Window) -> Samples {
 
   grid = state.tuning.grid()
   var sampler = Sampler(grid, window)
-  rows = state.series(zone, window.start, window.end)
+  offsets = state.offsets_in(zone)
+  span = span_sent(window, offsets.values())
+  rows = state.series(zone, span.start, span.end)
   spec all = rows.rows_left()
   spec var left = all
   for row in rows {
@@ -51,7 +54,9 @@ pub fn samples_in(state: State, zone: Str, window: Window) -> Samples {
     }
 
     prove left.get(row.key()) == row.value()
-    sampler.add(row.key().1, row.value())
+    (_, sent, sensor) = row.key()
+    at = corrected(sent, offsets.get(sensor) else 0)
+    if window.contains(at) { sampler.add(at, row.value()) }
     spec left = left.without(row.key())
   }
 

@@ -6,12 +6,13 @@ part proofs/arrivals, proofs/revisions
 
 import server/saved_state { Tx }
 import server/store
-import ./clocks { Offset }
+import ./clocks { corrected, Offset }
 import ./series { Humidity, Name, Pair, Reading, Time }
 import ./tuning { Tuning }
 import ./windows { Window }
 
-// A reading's zone, time and sensor. One zone's readings in a window are next to each other.
+// A reading's zone, time as it was sent, and sensor. A zone's readings are in the order of those
+// times, whatever their offsets.
 pub type ReadingKey = (Text, Moment, Text)
 
 // A row that only says that its key's two zones are neighbors.
@@ -83,6 +84,7 @@ pub fn State.record(edit self, zone: Name, sensor: Name, batch: [Reading]) -> In
   }
 
   values = last_values(zone, sensor, batch)
+  offset = @offset_of(zone, sensor)
   var changed = 0
   for key, humidity in values {
     invariant every other: ReadingKey {
@@ -94,7 +96,7 @@ pub fn State.record(edit self, zone: Name, sensor: Name, batch: [Reading]) -> In
     if @readings.get(key) == humidity { continue }
     @readings.put(key, humidity)
     @last_revision += 1
-    @window_revisions.put(@tuning.grid().window_of(key.1).start, @last_revision)
+    @window_revisions.put(@tuning.grid().window_of(corrected(key.1, offset)).start, @last_revision)
     changed += 1
   }
 
@@ -155,7 +157,7 @@ spec fn State.only_adds_readings_to(self, before: State) -> Bool {
     })
 }
 
-// A zone's readings from `from` until just before `to`, in the order of their times.
+// A zone's readings from `from` until just before `to`, in order, by the times that were sent.
 pub fn State.series(
   self,
   zone: Str,
@@ -245,6 +247,11 @@ pub fn State.offset_of(self, zone: Str, sensor: Str) -> Offset {
   @offsets.get((zone, sensor)) else 0
 }
 
+// A zone's offsets that aren't 0, by sensor.
+pub fn State.offsets_in(self, zone: Str) -> Map<Text, Offset> {
+  Map.of(@offsets.all().under(zone).to_list(), ((key, offset)) => (key.1, offset))
+}
+
 pub fn State.set_offset(edit self, zone: Name, sensor: Name, offset: Offset) {
   if offset == @offset_of(zone, sensor) { return }
   if offset == 0 { @offsets.remove((zone, sensor)) } else { @offsets.put((zone, sensor), offset) }
@@ -268,8 +275,8 @@ pub State is saved_state.Stored {
     kept_readings = tx.keeps_rule("a reading is never removed", none_removed)
     proved require kept_readings
 
-    windows_revised = readings.all_changes(before.readings, ((_, at, _), _, _) => {
-      time = Time.of(at) else return false
+    windows_revised = readings.all_changes(before.readings, ((zone, at, sensor), _, _) => {
+      time = Time.of(corrected(at, after.offset_of(zone, sensor))) else return false
       window_revisions.get(tuning.grid().window_of(time).start) is some(revision)
         and revision > before.last_revision
     })

@@ -54,6 +54,19 @@ test "a new reading gives its window a new revision" {
   })
 }
 
+test "the window that a reading revises is the one that its offset puts it in" {
+  var state = State {}
+  state.set_offset("a", "main", -1)
+  expect is_allowed(state, after => {
+    _ = after.record("a", "main", [Reading { at, humidity: 60 }])
+  })
+
+  expect not is_allowed(state, after => {
+    _ = after.record("b", "main", [Reading { at, humidity: 60 }])
+    after.readings.put(("a", at, "main"), 60)
+  })
+}
+
 test "a new map, setting or offset gives every window a new revision" {
   tuning = Tuning { max_lag_steps: 5 }
   expect is_allowed(State {}, state => state.retune(tuning))
