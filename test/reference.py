@@ -45,13 +45,20 @@ class Both:
         self.model.pairs ^= {pair}
         self.check_changes(everything=True)
 
+    def set_offset(self, zone, sensor, offset):
+        self.server.call("PUT", f"/zones/{zone}/sensors/{sensor}/clock", {"offset_seconds": offset})
+        self.check_changes(everything=self.model.offsets[zone, sensor] != offset)
+        self.model.offsets[zone, sensor] = offset
+        assert self.server.json("GET", "/clocks") == {"clocks": self.model.clocks()}
+
     def post(self, zone, sensor, batch):
         readings = [{"at": timestamp(second), "humidity": value / 100} for second, value in batch]
         body = {"sensor": sensor, "readings": readings}
         receipt = self.server.json("POST", f"/zones/{zone}/readings", body)
         changed = self.model.record(zone, sensor, batch)
         assert receipt == {"accepted": len(batch), "changed": len(changed)}
-        self.check_changes(starts={self.model.start_of(second) for second in changed})
+        taken = [self.model.taken_at(zone, sensor, second) for second in changed]
+        self.check_changes(starts={self.model.start_of(second) for second in taken})
 
     def check_window(self, second):
         reply = self.server.call("GET", f"/windows/{timestamp(second)}")
@@ -178,9 +185,56 @@ def check_ties_and_settings(both):
         assert both.model.ties[rule] >= 20, f"too few ties to test: {both.model.ties}"
 
 
+def check_offsets(both):
+    """Each sensor posts by a clock that's right, a few steps out, or many windows out."""
+    zones, sensors, since, until = ["p", "q", "r"], ["main", "north", "south"], -30, 30
+    errors = [0, 0, 1, -1, 2, -5, 9, 10, 11, -19, -20, -21, 3_590, 3_600, -3_600]
+    clocks = list(itertools.product(zones, sensors))
+
+    def post(zone, sensor):
+        error = random.choice([both.model.offsets[zone, sensor], random.choice(errors)])
+        seconds = random.sample(range(since - error, until - error), random.choice([1, 40]))
+        both.post(zone, sensor, [(second, random.randint(0, 10_000)) for second in seconds])
+
+    def answers():
+        return [both.check_window(second) for second in range(since, until, 10)]
+
+    def lags_without(zone, windows):
+        lags = [lag for window in windows for lag in window["pairs"]]
+        return [lag for lag in lags if zone not in (lag["first"], lag["second"])]
+
+    for first, second in sorted(both.model.pairs) + list(itertools.combinations(zones, 2)):
+        both.toggle(first, second)
+
+    for turn in range(300):
+        if turn % 30 == 0:
+            step, steps = random.choice([(1, 10), (2, 5), (1, 20), (3, 7)])
+            both.retune(step_seconds=step, window_steps=steps, max_lag_steps=2, min_overlap_steps=3)
+        post(*random.choice(clocks))
+        before = answers()
+
+        zone, sensor = random.choice(clocks)
+        earlier = both.model.offsets[zone, sensor]
+        both.set_offset(zone, sensor, random.choice(errors))
+        if turn == 150:
+            both.server.kill_and_restart()
+        assert lags_without(zone, answers()) == lags_without(zone, before)
+        if turn % 10 == 0:
+            both.check_report(since, until)
+            both.check_exports(since, until)
+        if turn % 3 == 0:
+            both.set_offset(zone, sensor, earlier)
+            assert answers() == before
+
+    for zone, sensor in clocks:
+        both.set_offset(zone, sensor, 0)
+    assert all(lag["correlation"] is not None for lag in answers()[3]["pairs"])
+
+
 random.seed(1)
 with Server() as server:
     both = Both(server)
     check_noisy_damp(both)
     check_swing_without_damp(both)
     check_ties_and_settings(both)
+    check_offsets(both)

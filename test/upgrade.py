@@ -1,5 +1,5 @@
 #!/usr/bin/env python3
-"""Starts the built server on data that was saved by the last build without `min_gain`.
+"""Starts the built server on data that was saved before `min_gain` and offsets.
 
 That build was given the settings, the pair and the readings below, and named b as a likely source.
 """
@@ -40,4 +40,12 @@ with Server() as server:
     check(server, 0.3, [])
     server.json("PATCH", "/settings", {"min_gain": 0})
     server.kill_and_restart()
+    check(server, 0, ["b"])
+
+    # It has no offsets, and a new one applies to its readings.
+    assert server.json("GET", "/clocks") == {"clocks": []}
+    server.call("PUT", "/zones/b/sensors/main/clock", {"offset_seconds": 120})
+    server.kill_and_restart()
+    assert server.json("GET", "/windows/2027-01-07T09:00:00Z")["likely_sources"] == ["a"]
+    server.call("PUT", "/zones/b/sensors/main/clock", {"offset_seconds": 0})
     check(server, 0, ["b"])

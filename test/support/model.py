@@ -67,6 +67,7 @@ class Model:
         self.settings = {}
         self.pairs = set()  # each in the order of its names
         self.readings = collections.defaultdict(dict)  # hundredths, by zone, and sensor and time
+        self.offsets = collections.Counter()  # seconds, by zone and sensor
         self.ties = collections.Counter()  # how often each rule for ties has decided a lag
 
     def record(self, zone, sensor, batch):
@@ -76,6 +77,16 @@ class Model:
             self.readings[zone][sensor, second] = value
         return [second for (_, second), _ in self.readings[zone].items() - before.items()]
 
+    def taken_at(self, zone, sensor, second):
+        return second + self.offsets[zone, sensor]
+
+    def clocks(self):
+        return [
+            {"zone": zone, "sensor": sensor, "offset_seconds": offset}
+            for (zone, sensor), offset in sorted(self.offsets.items())
+            if offset != 0
+        ]
+
     def window_seconds(self):
         return self.settings["step_seconds"] * self.settings["window_steps"]
 
@@ -84,7 +95,8 @@ class Model:
 
     def samples(self, zone, start):
         steps, end = collections.defaultdict(list), start + self.window_seconds()
-        for (_, second), value in self.readings[zone].items():
+        for (sensor, sent), value in self.readings[zone].items():
+            second = self.taken_at(zone, sensor, sent)
             if start <= second < end:
                 steps[(second - start) // self.settings["step_seconds"]].append(value)
         return {step: round(Fraction(sum(values), len(values))) for step, values in steps.items()}
