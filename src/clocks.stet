@@ -8,10 +8,18 @@ pub type Offset = Int where -3_600 <= it <= 3_600
 pub fn corrected(at: Moment, offset: Offset) -> Moment { at + Duration.from_seconds(offset) }
 
 // The times that may be on a window's readings, if they're from clocks with these offsets or none.
-pub fn span_sent(window: Window, offsets: [Offset]) -> Window {
-  all = offsets + [0]
-  Window {
-    start: window.start - Duration.from_seconds(all.max() else 0),
-    end: window.end - Duration.from_seconds(all.min() else 0),
+// Spans that touch are joined, so no reading is in two. The gaps are left out, since an hour of
+// readings can be far more than a short window has.
+pub fn spans_sent(window: Window, offsets: [Offset]) -> List<Window> {
+  var spans = List<Window>()
+  for offset in (offsets + [0]).sorted().reversed() {
+    span = Window { start: corrected(window.start, -offset), end: corrected(window.end, -offset) }
+    if spans.last() is some(last) and span.start <= last.end {
+      spans[spans.size - 1].end = span.end
+    } else {
+      spans.push(span)
+    }
   }
+
+  spans
 }

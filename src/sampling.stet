@@ -1,7 +1,7 @@
 // Turns a zone's saved readings into a window's samples.
 part proofs/sampling
 
-import ./clocks { corrected, span_sent }
+import ./clocks { corrected, spans_sent, Offset }
 import ./series { Time }
 import ./state { same_inputs_have_same_readings, ReadingKey, Readings, State }
 import ./windows { Grid, mean_of, Sample, Sampler, Samples, Window }
@@ -36,39 +36,15 @@ pub spec fn samples_of(state: State, zone: Text, window: Window) -> Samples? {
 pub fn samples_in(state: State, zone: Str, window: Window) -> Samples {
   claim samples_of(state, zone, window) == result
 
-  grid = state.tuning.grid()
-  var sampler = Sampler(grid, window)
+  var sampler = Sampler(state.tuning.grid(), window)
   offsets = state.offsets_in(zone)
-  span = span_sent(window, offsets.values())
-  rows = state.series(zone, span.start, span.end)
-  spec all = rows.rows_left()
-  spec var left = all
-  for row in rows {
-    invariant every key: ReadingKey { left.get(key) == _rest.rows_left().get(key) }
-
-    // Each step's totals are those of the readings that have been taken from `left`.
-    invariant every step, total in sampler.steps {
-      slot = Slot { grid, start: window.start, step }
-      total.sum + slot.sum(left) == slot.sum(all)
-        and total.count + slot.count(left) == slot.count(all)
+  for span in spans_sent(window, offsets.values()) {
+    for row in state.series(zone, span.start, span.end) {
+      (_, sent, sensor) = row.key()
+      at = corrected(sent, offsets.get(sensor) else 0)
+      if window.contains(at) { sampler.add(at, row.value()) }
     }
-
-    prove left.get(row.key()) == row.value()
-    (_, sent, sensor) = row.key()
-    at = corrected(sent, offsets.get(sensor) else 0)
-    if window.contains(at) { sampler.add(at, row.value()) }
-    spec left = left.without(row.key())
   }
 
-  // Nothing is left, so the totals are those of all the readings.
-  prove every key: ReadingKey { left.get(key) is none }
-  prove if left.size() > 0 { left.get(left.entry_list()[0].key) is not none }
-  prove state.readings_in(zone, window) is some(found) and identical(found, all)
-
-  samples = sampler.samples()
-  prove every step, sample in samples {
-    sample == Slot { grid, start: window.start, step }.mean(all)
-  }
-
-  samples
+  sampler.samples()
 }

@@ -1,0 +1,32 @@
+#!/usr/bin/env python3
+"""Has 1,000 offsets in one zone, over two hours, and reads 3,000 windows of twenty seconds."""
+import csv
+import random
+
+from largest import noise
+from support.server import Server, timestamp
+
+random.seed(1)
+with Server() as server:
+    settings = {"step_seconds": 2, "window_steps": 10, "max_lag_steps": 2, "min_overlap_steps": 4}
+    server.json("PATCH", "/settings", settings)
+    offsets = [-3_600 + 7 * i for i in range(999)] + [3_600]
+    for i, offset in enumerate(offsets):
+        server.call("PUT", f"/zones/off/sensors/{i:064}/clock", {"offset_seconds": offset})
+    assert [clock["offset_seconds"] for clock in server.json("GET", "/clocks")["clocks"]] == offsets
+
+    # The sensors take turns, and the zone is really one step ahead of its neighbor.
+    damp = noise(30_001)
+    for i, offset in enumerate(offsets):
+        steps = range(i, 30_000, 1_000)
+        ahead = [{"at": timestamp(2 * step - offset), "humidity": damp[step + 1]} for step in steps]
+        behind = [{"at": timestamp(2 * step), "humidity": damp[step]} for step in steps]
+        server.call("POST", "/zones/off/readings", {"sensor": f"{i:064}", "readings": ahead})
+        server.call("POST", "/zones/right/readings", {"readings": behind})
+
+    server.call("PUT", "/neighbors/off/right")
+    period = f"from={timestamp(0)}&to={timestamp(60_000)}"
+    sheet = server.call("GET", f"/neighbors/off/right/lags.csv?{period}")
+    rows = list(csv.reader(sheet.decode().splitlines()))[1:]
+    assert [row[5:8] for row in rows] == [["1", "2", "1.000000"]] * 3_000
+    assert server.json("GET", f"/sources?{period}")["pairs"][0]["first_led"] == 3_000
