@@ -1,18 +1,57 @@
 // Allowing for a sensor whose clock is off.
+import ./series { Time }
 import ./windows { Window }
 
 // The seconds to add to the times that a sensor sends, so it's positive for a slow clock.
 pub type Offset = Int where -3_600 <= it <= 3_600
 
 // When a reading counts as taken.
-pub fn corrected(at: Moment, offset: Offset) -> Moment { at + Duration.from_seconds(offset) }
+pub fn corrected(at: Moment, offset: Offset) -> Moment {
+  claim never panics
+  claim if Time.of(at) is not none { result.micros() == at.micros() + offset * 1_000_000 }
 
-// The times that may be on a window's readings, if they're from clocks with these offsets or none.
-// Spans that touch are joined, so no reading is in two. The gaps are left out, since an hour of
-// readings can be far more than a short window has.
+  at + Duration.from_seconds(offset)
+}
+
+// Each offset that one of a zone's sensors may have, highest first. One that isn't listed has 0.
+pub fn offsets_in_use(offsets: Map<Text, Offset>) -> List<Offset> {
+  claim result.strictly_sorted((a, b) => a > b)
+  claim every offset: Offset {
+    result.has(offset) == (offset == 0 or any sensor: Text { offsets.get(sensor) == offset })
+  }
+
+  var in_use = Set.of(offsets.values())
+  in_use.add(0)
+  in_use.keys().sorted().reversed()
+}
+
+// The times that may be on a window's readings, if they're from clocks with these offsets, which
+// are highest first. Spans that touch are joined, so no reading is in two. The gaps are left out,
+// since an hour of readings can be far more than a short window has.
 pub fn spans_sent(window: Window, offsets: [Offset]) -> List<Window> {
+  spec is_in_order = window.start <= window.end and offsets.strictly_sorted((a, b) => a > b)
+  claim if is_in_order { are_apart(result) }
+  claim if is_in_order {
+    every offset in offsets {
+      any span in result { covers(span, window, offset) }
+    }
+  }
+
   var spans = List<Window>()
-  for offset in (offsets + [0]).sorted().reversed() {
+  for done, offset in offsets {
+    invariant spans.is_empty() == (done == 0)
+    invariant if is_in_order and done > 0 {
+      are_apart(spans)
+        and spans[spans.size - 1].start <= corrected(window.start, -offsets[done - 1])
+        and spans[spans.size - 1].end == corrected(window.end, -offsets[done - 1])
+    }
+
+    invariant if is_in_order {
+      every i in 0..done {
+        any span in spans { covers(span, window, offsets[i]) }
+      }
+    }
+
     span = Window { start: corrected(window.start, -offset), end: corrected(window.end, -offset) }
     if spans.last() is some(last) and span.start <= last.end {
       spans[spans.size - 1].end = span.end
@@ -22,4 +61,15 @@ pub fn spans_sent(window: Window, offsets: [Offset]) -> List<Window> {
   }
 
   spans
+}
+
+pub spec fn are_apart(spans: [Window]) -> Bool {
+  every j in 0..spans.size {
+    spans[j].start <= spans[j].end and every i in 0..j { spans[i].end < spans[j].start }
+  }
+}
+
+// Whether a span has every time that this offset puts in the window.
+pub spec fn covers(span: Window, window: Window, offset: Offset) -> Bool {
+  span.start <= corrected(window.start, -offset) and corrected(window.end, -offset) <= span.end
 }

@@ -2,7 +2,8 @@ fn at(second: Int) -> Moment { Moment.from_seconds(second) }
 
 // The spans for a window of the first ten seconds.
 fn spans_for(offsets: [Offset]) -> List<(Int, Int)> {
-  spans_sent(Window { start: at(0), end: at(10) }, offsets)
+  by_sensor = Map.of(List.filled_by(offsets.size, i => i), i => ("s{i}", offsets[i]))
+  spans_sent(Window { start: at(0), end: at(10) }, offsets_in_use(by_sensor))
     .map(span => (span.start.seconds(), span.end.seconds()))
 }
 

@@ -1,15 +1,17 @@
 // Turns a zone's saved readings into a window's samples.
 part proofs/sampling
 
-import ./clocks { corrected, spans_sent, Offset }
-import ./series { Time }
+import ./clocks { corrected, Offset, offsets_in_use, spans_sent }
 import ./state { same_inputs_have_same_readings, ReadingKey, Readings, State }
 import ./windows { Grid, mean_of, Sample, Sampler, Samples, Window }
 
-// One step of the window that begins at `start`.
-spec data Slot { grid: Grid, start: Moment, step: Int }
+// One step of a zone's window that begins at `start`.
+data Slot { state: State, zone: Text, start: Moment, step: Int }
 
-spec fn Slot.has(self, key: ReadingKey) -> Bool { @grid.is_in_step(@start, @step, key.1) }
+spec fn Slot.has(self, key: ReadingKey) -> Bool {
+  at = corrected(key.1, @state.offset(@zone, key.2))
+  @state.tuning.grid().is_in_step(@start, @step, at)
+}
 
 spec fn Slot.sum(self, readings: Readings) -> Int {
   readings.entry_list().sum(row => if @has(row.key) { row.value.units } else { 0 })
@@ -19,17 +21,33 @@ spec fn Slot.count(self, readings: Readings) -> Int {
   readings.entry_list().sum(row => if @has(row.key) { 1 } else { 0 })
 }
 
-spec fn Slot.mean(self, readings: Readings) -> Sample? {
-  mean = try mean_of(@sum(readings), @count(readings))
+spec data Totals { sum: Int, count: Int }
+
+// The totals of this step's readings, of those that the store finds in these spans.
+spec fn Slot.totals(self, spans: [Window]) -> Totals? {
+  last = spans.last() else return Totals { sum: 0, count: 0 }
+  earlier = try @totals(spans[..spans.size - 1])
+  readings = try @state.readings_in(@zone, last)
+  Totals { sum: earlier.sum + @sum(readings), count: earlier.count + @count(readings) }
+}
+
+spec fn Slot.mean(self, spans: [Window]) -> Sample? {
+  totals = try @totals(spans)
+  mean = try mean_of(totals.sum, totals.count)
   if 0 <= mean <= 10_000 { mean } else { none }
 }
 
-// The mean of a zone's saved readings in each step of a window.
+// It's only none if these calls wouldn't return. See `State.series_if_it_returns`.
+fn spans_for(state: State, zone: Str, window: Window) -> List<Window>? {
+  spans_sent(window, offsets_in_use(state.offsets_in(zone)))
+}
+
+// The mean of a zone's saved readings in each step of a window, by their corrected times.
 pub spec fn samples_of(state: State, zone: Text, window: Window) -> Samples? {
-  readings = try state.readings_in(zone, window)
-  grid = state.tuning.grid()
-  range_list(0, grid.window_steps)
-    .map(step => Slot { grid, start: window.start, step }.mean(readings))
+  spans = try spans_for(state, zone, window)
+  if any span in spans { state.readings_in(zone, span) is none } { return none }
+  range_list(0, state.tuning.window_steps)
+    .map(step => Slot { state, zone, start: window.start, step }.mean(spans))
 }
 
 // Only the window's own readings are used, so a late reading can't change another window's answer.
@@ -38,13 +56,67 @@ pub fn samples_in(state: State, zone: Str, window: Window) -> Samples {
 
   var sampler = Sampler(state.tuning.grid(), window)
   offsets = state.offsets_in(zone)
-  for span in spans_sent(window, offsets.values()) {
-    for row in state.series(zone, span.start, span.end) {
-      (_, sent, sensor) = row.key()
-      at = corrected(sent, offsets.get(sensor) else 0)
-      if window.contains(at) { sampler.add(at, row.value()) }
+  spans = spans_sent(window, offsets_in_use(offsets))
+  for done, span in spans {
+    invariant sampler.grid == state.tuning.grid() and sampler.start == window.start
+    invariant every i in 0..done { state.readings_in(zone, spans[i]) is not none }
+    invariant every step, total in sampler.steps {
+      Slot { state, zone, start: window.start, step }.totals(spans[..done]) is some(totals)
+        and total.sum == totals.sum
+        and total.count == totals.count
     }
+
+    add_span(edit sampler, state, zone, offsets, span)
   }
 
-  sampler.samples()
+  samples = sampler.samples()
+  prove every step, sample in samples {
+    sample == Slot { state, zone, start: window.start, step }.mean(spans)
+  }
+
+  samples
+}
+
+// Adds the readings that were sent with times in `span`, if they count in the sampler's window.
+fn add_span(
+  edit sampler: Sampler,
+  state: State,
+  zone: Str,
+  offsets: Map<Text, Offset>,
+  span: Window,
+) {
+  proved require sampler.grid == state.tuning.grid()
+  proved require every sensor: Text { (offsets.get(sensor) else 0) == state.offset(zone, sensor) }
+
+  claim sampler.grid == old sampler.grid and sampler.start == old sampler.start
+  claim state.readings_in(zone, span) is some(found) and every step, total in sampler.steps {
+    slot = Slot { state, zone, start: sampler.start, step }
+    total.sum == (old sampler).steps[step].sum + slot.sum(found)
+      and total.count == (old sampler).steps[step].count + slot.count(found)
+  }
+
+  rows = state.series(zone, span.start, span.end)
+  spec all = rows.rows_left()
+  spec var left = all
+  for row in rows {
+    invariant sampler.grid == old sampler.grid and sampler.start == old sampler.start
+    invariant every key: ReadingKey { left.get(key) == _rest.rows_left().get(key) }
+
+    // Each step has gained the readings that have been taken from `left`.
+    invariant every step, total in sampler.steps {
+      slot = Slot { state, zone, start: sampler.start, step }
+      total.sum + slot.sum(left) == (old sampler).steps[step].sum + slot.sum(all)
+        and total.count + slot.count(left) == (old sampler).steps[step].count + slot.count(all)
+    }
+
+    prove left.get(row.key()) == row.value()
+    (_, sent, sensor) = row.key()
+    sampler.add(corrected(sent, offsets.get(sensor) else 0), row.value())
+    spec left = left.without(row.key())
+  }
+
+  // Nothing is left, so it has gained all of them.
+  prove every key: ReadingKey { left.get(key) is none }
+  prove if left.size() > 0 { left.get(left.entry_list()[0].key) is not none }
+  prove state.readings_in(zone, span) is some(found) and identical(found, all)
 }

@@ -7,7 +7,7 @@ part proofs/arrivals, proofs/revisions
 import server/saved_state { Tx }
 import server/store
 import ./clocks { corrected, Offset }
-import ./series { Humidity, Name, Pair, Reading, Time }
+import ./series { Humidity, Name, Pair, Reading, ReadingTime, Time }
 import ./tuning { Tuning }
 import ./windows { Window }
 
@@ -109,7 +109,10 @@ fn last_values(zone: Name, sensor: Name, batch: [Reading]) -> Map<ReadingKey, Hu
     result.get(key) == latest(arrivals_of(zone, sensor, batch), key)
   }
 
-  claim every key, _ in result { Time.of(key.1) is not none }
+  claim every key, _ in result {
+    key.0 == zone and ReadingTime.of(key.1) is not none and key.2 == sensor
+  }
+
   claim every i, reading in batch {
     result.get((zone, reading.at, sensor)) == reading.humidity
       or any later in i + 1..batch.size { batch[later].at == reading.at }
@@ -142,6 +145,7 @@ spec fn State.only_adds_readings_to(self, before: State) -> Bool {
   @tuning == before.tuning
     and @setup_revision == before.setup_revision
     and identical(@neighbors, before.neighbors)
+    and identical(@offsets, before.offsets)
     and @last_revision >= before.last_revision
     and (every start: Moment {
       @window_revisions.row(start) == before.window_revisions.row(start)
@@ -151,7 +155,7 @@ spec fn State.only_adds_readings_to(self, before: State) -> Bool {
     and (every key: ReadingKey {
       @readings.row(key) == before.readings.row(key)
         or (@readings.row(key) is not none
-          and Time.of(key.1) is some(at)
+          and Time.of(@taken_at(key)) is some(at)
           and @window_revisions.row(@tuning.grid().window_of(at).start) is some(revision)
           and revision > before.last_revision)
     })
@@ -172,7 +176,7 @@ pub fn State.series(
 
 pub type Readings = SpecMap<ReadingKey, Humidity>
 
-// The rows that `series` gives for a window. It's only none if that call wouldn't return.
+// The rows that `series` gives for a span of times. It's only none if that call wouldn't return.
 pub spec fn State.readings_in(self, zone: Text, window: Window) -> Readings? {
   @series_if_it_returns(zone, window)?.rows_left()
 }
@@ -186,6 +190,10 @@ pub proof fn finds_only_saved_readings(state: State, zone: Text, window: Window,
 
 pub spec fn State.has_same_readings(self, other: State) -> Bool {
   identical(@readings, other.readings)
+}
+
+pub spec fn State.has_same_offsets(self, other: State) -> Bool {
+  identical(@offsets, other.offsets)
 }
 
 // A spec function can only rely on a call of code whose result is optional.
@@ -243,12 +251,21 @@ pub fn State.retune(edit self, tuning: Tuning) {
 // Each offset that isn't 0, by zone and then sensor.
 pub fn State.all_offsets(self) -> List<(SensorKey, SavedOffset)> { @offsets.all().to_list() }
 
-pub fn State.offset_of(self, zone: Str, sensor: Str) -> Offset {
-  @offsets.get((zone, sensor)) else 0
+pub spec fn State.offset(self, zone: Text, sensor: Text) -> Offset {
+  @offsets.row((zone, sensor)) else 0
 }
+
+// When a reading counts as taken.
+pub spec fn State.taken_at(self, key: ReadingKey) -> Moment {
+  corrected(key.1, @offset(key.0, key.2))
+}
+
+fn State.offset_of(self, zone: Str, sensor: Str) -> Offset { @offsets.get((zone, sensor)) else 0 }
 
 // A zone's offsets that aren't 0, by sensor.
 pub fn State.offsets_in(self, zone: Str) -> Map<Text, Offset> {
+  claim every sensor: Text { result.get(sensor) == @offsets.row((zone, sensor)) }
+
   Map.of(@offsets.all().under(zone).to_list(), ((key, offset)) => (key.1, offset))
 }
 

@@ -1,4 +1,5 @@
 // How time is cut into windows, and each window into sample steps.
+import ./clocks { corrected, Offset }
 import ./series { Humidity, Reading, Time }
 
 // These limits keep the work for one window to seconds.
@@ -32,8 +33,8 @@ pub proof fn each_time_has_one_window(grid: Grid, at: Time, other: Time) {
 }
 
 // A dashboard is told of a reading by its window's start and end, and the routes take a `Time`.
-pub proof fn a_readings_window_can_be_asked_for(grid: Grid, reading: Reading) {
-  spec window = grid.window_of(reading.at)
+pub proof fn a_readings_window_can_be_asked_for(grid: Grid, reading: Reading, offset: Offset) {
+  spec window = grid.window_of(corrected(reading.at, offset))
   claim Time.of(window.start) is not none and Time.of(window.end) is not none
 }
 
@@ -132,10 +133,8 @@ pub fn Sampler.new(grid: Grid, window: Window) -> Sampler {
   Sampler { grid, start: window.start, steps: List.filled(grid.window_steps, StepTotal {}) }
 }
 
-// `at` has to be in the window.
+// A reading from outside the window is left out.
 pub fn Sampler.add(edit self, at: Moment, humidity: Humidity) {
-  require at >= @start
-
   // The reading counts once, in the step that has its time, and in no other.
   claim @grid == old @grid and @start == old @start
   claim every step, total in @steps {
@@ -147,7 +146,10 @@ pub fn Sampler.add(edit self, at: Moment, humidity: Humidity) {
     }
   }
 
-  edit total = @steps[(at - @start) / Duration.from_seconds(@grid.step_seconds)]
+  if at < @start { return }
+  step = (at - @start) / Duration.from_seconds(@grid.step_seconds)
+  if step >= @steps.size { return }
+  edit total = @steps[step]
   total.sum += humidity.units
   total.count += 1
 }

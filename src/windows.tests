@@ -37,6 +37,8 @@ test "a step's sample is the mean of its readings, and a step with none has no s
   sampler.add(at("2027-01-07T09:09:59Z"), 61)
   sampler.add(at("2027-01-07T09:10:00Z"), 0)
   sampler.add(at("2027-01-07T09:00:00Z"), 50)
+  sampler.add(at("2027-01-07T08:59:59.999999Z"), 1)  // These two are in other windows.
+  sampler.add(at("2027-01-07T10:00:00Z"), 1)
   expect sampler.samples() == [5_550, 0, none, none, none, 10_000]
 }
 

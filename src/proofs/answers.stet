@@ -1,7 +1,7 @@
 // Why a kept answer is never out of date.
 part of answers
 
-// A window's answer depends only on its own readings, the map and the settings.
+// A window's answer depends only on its own readings, the map, the settings and the offsets.
 pub proof fn same_inputs_give_same_answer(
   one: State,
   other: State,
@@ -20,8 +20,8 @@ pub proof fn same_inputs_give_same_answer(
 
   // A pair's fit comes from the settings and its two zones' samples.
   prove every i, pair in one.saved_pairs() { ones[i] == others[i] } by {
-    same_inputs_give_same_samples(one, other, pair.first, at)
-    same_inputs_give_same_samples(one, other, pair.second, at)
+    same_inputs_give_same_samples(one, other, pair.first, window)
+    same_inputs_give_same_samples(one, other, pair.second, window)
   }
 }
 
@@ -50,13 +50,16 @@ pub proof fn same_key_means_same_answer(
 
 // Changing `min_gain` leaves the links alone, so `more_gain_adds_no_source` applies to it.
 pub proof fn gain_changes_no_link(one: State, other: State, window: Window, pair: Pair) {
-  require one.has_same_readings(other)
+  require one.has_same_readings(other), one.has_same_offsets(other)
   require one.tuning == Tuning { ..other.tuning, min_gain: one.tuning.min_gain }
 
   claim if link_for(one, window, pair) is some(ones)
       and link_for(other, window, pair) is some(others) {
     ones == others
   }
+
+  same_inputs_give_same_samples(one, other, pair.first, window)
+  same_inputs_give_same_samples(one, other, pair.second, window)
 }
 
 // The cache keeps keys and answers as JSON, which loses nothing of either.

@@ -1,16 +1,17 @@
-// Why a window's revision stands for its readings, the map and the settings.
+// Why a window's revision stands for its readings, the map, the settings and the offsets.
 part of state
 
 pub spec fn State.has_same_setup(self, other: State) -> Bool {
   @tuning == other.tuning
     and (every key: (Text, Text) { @neighbors.row(key) == other.neighbors.row(key) })
+    and (every key: SensorKey { @offsets.row(key) == other.offsets.row(key) })
 }
 
 // All that a window's revision covers is the same in both states.
 pub spec fn State.agrees_on(self, other: State, window: Window) -> Bool {
   @has_same_setup(other)
     and (every key: ReadingKey {
-      if window.contains(key.1) { @readings.row(key) == other.readings.row(key) }
+      if window.contains(@taken_at(key)) { @readings.row(key) == other.readings.row(key) }
     })
 }
 
@@ -27,7 +28,7 @@ pub spec fn State.follows(self, earlier: State) -> Bool {
         and @has_same_setup(earlier)
         and (every key: ReadingKey {
           @readings.row(key) == earlier.readings.row(key)
-            or (Time.of(key.1) is some(at)
+            or (Time.of(@taken_at(key)) is some(at)
               and @window_revisions.row(@tuning.grid().window_of(at).start) is some(revision)
               and revision > earlier.last_revision)
         })))
@@ -48,7 +49,7 @@ spec fn State.revises_only_what_differs(self, earlier: State) -> Bool {
       and (every start: Moment {
         @window_revisions.row(start) == earlier.window_revisions.row(start) or any key: ReadingKey {
           @readings.row(key) != earlier.readings.row(key)
-            and Time.of(key.1) is some(at)
+            and Time.of(@taken_at(key)) is some(at)
             and @tuning.grid().window_of(at).start == start
         }
       }))
@@ -72,13 +73,32 @@ pub proof fn same_setup_has_same_pairs(one: State, other: State) {
   same_members_sorted(one.neighbors.entries(), other.neighbors.entries(), (a, b) => a.0 < b.0)
 }
 
-pub proof fn same_inputs_have_same_readings(one: State, other: State, zone: Text, window: Window) {
-  require one.agrees_on(other, window)
+// All that a zone's samples come from is the same in both states, for the window from `start`.
+pub spec fn State.agrees_on_zone(self, other: State, zone: Text, start: Moment) -> Bool {
+  @tuning.grid() == other.tuning.grid()
+    and (every sensor: Text { @offset(zone, sensor) == other.offset(zone, sensor) })
+    and (every key: ReadingKey {
+      if key.0 == zone and @counts_in(start, key) { @readings.row(key) == other.readings.row(key) }
+    })
+}
 
-  claim if one.readings_in(zone, window) is some(ones)
-      and other.readings_in(zone, window) is some(others) {
+pub spec fn State.counts_in(self, start: Moment, key: ReadingKey) -> Bool {
+  0 <= @taken_at(key).micros() - start.micros() < @tuning.grid().window_micros()
+}
+
+pub proof fn same_inputs_have_same_readings(
+  one: State,
+  other: State,
+  zone: Text,
+  start: Moment,
+  span: Window,
+) {
+  require one.agrees_on_zone(other, zone, start)
+
+  claim if one.readings_in(zone, span) is some(ones)
+      and other.readings_in(zone, span) is some(others) {
     every key: ReadingKey {
-      if window.contains(key.1) { ones.get(key) == others.get(key) }
+      if key.0 != zone or one.counts_in(start, key) { ones.get(key) == others.get(key) }
     }
   }
 }
