@@ -5,6 +5,7 @@ import json { Json }
 import logging
 import server/cached
 import server/store
+import ./clocks { Offset }
 import ./lags { Search }
 import ./sampling { same_inputs_give_same_samples, samples_in, samples_of }
 import ./series { Pair, Time }

@@ -1,10 +1,11 @@
 // The routes for the offsets of sensors' clocks.
 import json { Json }
 import server/http { Request, Response, Staff }
+import server/saved_state
 import server/verbs { Verbs }
 import ./clocks { Offset }
 import ./series { Name }
-import ./state { database }
+import ./state { database, State }
 
 pub fn add_routes(edit router: http.Router<Text>) {
   router.read("GET /clocks", list)
@@ -32,7 +33,15 @@ fn set(
   sensor: Name,
   clock: NewClock,
 ) -> Response {
+  claim if succeeds {
+    any saved_state.Database<State>.write returned reply { identical(reply, result) }
+  }
+
   database.write(request, caller, (state, _) => {
+    claim if succeeds {
+      state.has_set_offset(zone, sensor, clock.offset_seconds, old state)
+    }
+
     state.set_offset(zone, sensor, clock.offset_seconds)
     http.empty(204)
   })

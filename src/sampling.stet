@@ -2,6 +2,7 @@
 part proofs/sampling
 
 import ./clocks { corrected, Offset, offsets_in_use, spans_sent }
+import ./series { ReadingTime, Time }
 import ./state { same_inputs_have_same_readings, ReadingKey, Readings, State }
 import ./windows { Grid, mean_of, Sample, Sampler, Samples, Window }
 

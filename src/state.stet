@@ -2,7 +2,7 @@
 //
 // Each window has a revision, which is how a kept answer is known to be out of date. Whatever could
 // change a window's answer gives it a revision that's higher than any before, in the same change.
-part proofs/arrivals, proofs/revisions
+part proofs/arrivals, proofs/offsets, proofs/revisions
 
 import server/saved_state { Tx }
 import server/store
@@ -249,7 +249,16 @@ pub fn State.retune(edit self, tuning: Tuning) {
 }
 
 // Each offset that isn't 0, by zone and then sensor.
-pub fn State.all_offsets(self) -> List<(SensorKey, SavedOffset)> { @offsets.all().to_list() }
+pub fn State.all_offsets(self) -> List<(SensorKey, SavedOffset)> {
+  claim every (key, offset) in result { @offset(key.0, key.1) == offset }
+  claim every key: SensorKey {
+    @offset(key.0, key.1) == 0 or any row in result { row.0 == key }
+  }
+
+  claim every i in 1..result.size { result[i - 1].0 < result[i].0 }
+
+  @offsets.all().to_list()
+}
 
 pub spec fn State.offset(self, zone: Text, sensor: Text) -> Offset {
   @offsets.row((zone, sensor)) else 0
@@ -270,6 +279,9 @@ pub fn State.offsets_in(self, zone: Str) -> Map<Text, Offset> {
 }
 
 pub fn State.set_offset(edit self, zone: Name, sensor: Name, offset: Offset) {
+  claim @has_set_offset(zone, sensor, offset, old self)
+  claim if offset == (old self).offset(zone, sensor) { identical(self, old self) }
+
   if offset == @offset_of(zone, sensor) { return }
   if offset == 0 { @offsets.remove((zone, sensor)) } else { @offsets.put((zone, sensor), offset) }
   @revise_every_window()
@@ -301,14 +313,20 @@ pub State is saved_state.Stored {
     kept_windows = tx.keeps_rule("a new reading gives its window a new revision", windows_revised)
     proved require kept_windows
 
+    has_same_offsets = offsets.all_changes(before.offsets, (_, _, _) => false)
     is_same_setup = tuning == before.tuning
       and neighbors.all_changes(before.neighbors, (_, _, _) => false)
-      and offsets.all_changes(before.offsets, (_, _, _) => false)
+      and has_same_offsets
     setup_revised = before.last_revision < setup_revision <= last_revision
       or (is_same_setup and setup_revision == before.setup_revision)
     kept_setup =
       tx.keeps_rule("a new map, setting or offset gives every window a new revision", setup_revised)
     proved require kept_setup
+
+    readings_left_alone =
+      has_same_offsets or readings.all_changes(before.readings, (_, _, _) => false)
+    kept_as_sent = tx.keeps_rule("a new offset changes no reading", readings_left_alone)
+    proved require kept_as_sent
 
     only_new = window_revisions.all_changes(before.window_revisions, (_, _, saved) => {
       saved is some(revision) and before.last_revision < revision <= last_revision

@@ -76,6 +76,14 @@ test "a new map, setting or offset gives every window a new revision" {
   expect not is_allowed(State {}, state => state.offsets.put(("a", "main"), 60))
 }
 
+test "a new offset changes no reading" {
+  expect is_allowed(with_one_reading(), state => state.set_offset("a", "main", 60))
+  expect not is_allowed(with_one_reading(), state => {
+    state.set_offset("a", "main", 60)
+    _ = state.record("a", "main", [Reading { at, humidity: 60 }])
+  })
+}
+
 test "a revision is never used again" {
   state = with_one_reading()
   expect not is_allowed(state, after => after.last_revision = 0)

@@ -62,6 +62,28 @@ pub proof fn gain_changes_no_link(one: State, other: State, window: Window, pair
   same_inputs_give_same_samples(one, other, pair.second, window)
 }
 
+// A pair's lag and correlations stay as they were, unless the offset is in one of its zones.
+pub proof fn an_offset_changes_no_other_pair(
+  before: State,
+  after: State,
+  zone: Text,
+  sensor: Text,
+  offset: Offset,
+  window: Window,
+  pair: Pair,
+) {
+  require after.has_set_offset(zone, sensor, offset, before)
+  require pair.first != zone, pair.second != zone
+
+  claim if link_for(before, window, pair) is some(earlier)
+      and link_for(after, window, pair) is some(later) {
+    earlier == later
+  }
+
+  same_inputs_give_same_samples(before, after, pair.first, window)
+  same_inputs_give_same_samples(before, after, pair.second, window)
+}
+
 // The cache keeps keys and answers as JSON, which loses nothing of either.
 pub proof fn reads_back(question: Question, links: List<Link>) {
   claim json.try_decode<Question>(json.encode(question)) == question

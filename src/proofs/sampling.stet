@@ -88,3 +88,25 @@ proof fn same_totals(slot: Slot, twin: Slot, one: Readings, other: Readings) {
     same_totals(slot, twin, one.without(key), other.without(key))
   }
 }
+
+// An offset neither loses a reading nor counts it twice: its window asks the store for it just
+// once.
+pub proof fn a_reading_is_in_one_span(
+  state: State,
+  zone: Text,
+  sensor: Text,
+  sent: ReadingTime,
+  at: Time,
+) {
+  spec window = state.tuning.grid().window_of(at)
+
+  require window.start.micros()
+    <= sent.micros() + state.offset(zone, sensor) * 1_000_000
+    < window.end.micros()
+
+  claim if spans_for(state, zone, window) is some(spans) {
+    any i, span in spans {
+      span.contains(sent) and every j, other in spans { j == i or not other.contains(sent) }
+    }
+  }
+}
