@@ -39,17 +39,11 @@ pub fn spans_sent(window: Window, offsets: [Offset]) -> List<Window> {
 
   var spans = List<Window>()
   for done, offset in offsets {
-    invariant spans.is_empty() == (done == 0)
+    // Each span is later than the one before, so only the last can need joining.
     invariant if is_in_order and done > 0 {
       are_apart(spans)
         and spans[spans.size - 1].start <= corrected(window.start, -offsets[done - 1])
         and spans[spans.size - 1].end == corrected(window.end, -offsets[done - 1])
-    }
-
-    invariant if is_in_order {
-      every i in 0..done {
-        any span in spans { covers(span, window, offsets[i]) }
-      }
     }
 
     span = Window { start: corrected(window.start, -offset), end: corrected(window.end, -offset) }

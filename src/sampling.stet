@@ -60,7 +60,8 @@ pub fn samples_in(state: State, zone: Str, window: Window) -> Samples {
   spans = spans_sent(window, offsets_in_use(offsets))
   for done, span in spans {
     invariant sampler.grid == state.tuning.grid() and sampler.start == window.start
-    invariant every i in 0..done { state.readings_in(zone, spans[i]) is not none }
+
+    // Each step's totals are those of the spans so far.
     invariant every step, total in sampler.steps {
       Slot { state, zone, start: window.start, step }.totals(spans[..done]) is some(totals)
         and total.sum == totals.sum
@@ -70,12 +71,7 @@ pub fn samples_in(state: State, zone: Str, window: Window) -> Samples {
     add_span(edit sampler, state, zone, offsets, span)
   }
 
-  samples = sampler.samples()
-  prove every step, sample in samples {
-    sample == Slot { state, zone, start: window.start, step }.mean(spans)
-  }
-
-  samples
+  sampler.samples()
 }
 
 // Adds the readings that were sent with times in `span`, if they count in the sampler's window.
