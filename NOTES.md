@@ -34,6 +34,7 @@ None.
   window's readings as they were, its answer is kept, and no event is sent for it.
 - A reading's window and step are those of its `at` plus its sensor's offset. That's also the window
   that a late one changes, and that `/changes` lists, even if it's just outside the years 1 to 9998.
+- An offset may be written as 120.0, but one with an exponent, such as 1e2, gets 400.
 - Each offset that isn't 0 counts toward the 1,000, even if its sensor has never posted, or its zone
   isn't on the map. Changing any of them gives every window a new revision.
 - Windows follow one another from the start of 1970 in UTC, and ignore local time.

@@ -74,6 +74,22 @@ A clear lead is one simple rule. It can miss faint damp, and it can be fooled by
 
 A pair that's mostly `unjudged` has a silent or stuck sensor, or needs a longer `step_seconds`.
 
+## A clock that's off
+A slow clock makes its zone seem to turn damp first. If bay 1's `main` is two minutes slow:
+
+    grower /zones/bay-1/sensors/main/clock -X PUT --json '{"offset_seconds": 120}'
+    grower /clocks
+
+In windows, exports and reports, each of its readings then counts as taken at its `at` plus the
+offset. So a slow clock needs a positive offset, and a fast one a negative. In the example above,
+bay 2 now leads by a minute. Setting it back to 0 undoes that, since no stored reading changes.
+
+**One offset covers all of a sensor's readings,** past and future. So a sensor whose clock is reset
+should post under a new name, and its old name should keep the offset.
+
+Sensors go on posting by their own clocks. A zone's list of readings selects, orders and shows them
+by `at` as it was sent, and a correction goes by that time too.
+
 ## Routes
 A sensor's token can only use the first, and `GET /healthz` needs none. Times are in RFC 3339, and a
 range includes `from` but not `to`. An error is `{"error": code, "message": text}`.
@@ -82,6 +98,8 @@ range includes `from` but not `to`. An error is `{"error": code, "message": text
 |-|-|
 | `POST /zones/:zone/readings` | Saves up to 5,000 `readings` of 0 to 100%, all or none. Add `"sensor": name` if the zone has several. It replies with how many were `accepted`, and how many `changed` anything |
 | `GET /zones/:zone/readings?from&to` | Lists the series by time, `limit` readings a page (1,000, at most 5,000). Pass `next` back as `cursor` |
+| `PUT /zones/:zone/sensors/:sensor/clock` | Sets that sensor's `offset_seconds`, a whole number from -3,600 to 3,600, in that zone alone. It applies to past windows too. Every sensor starts at 0, and needn't have posted yet. There can be 1,000 that aren't 0, and one more gets 409 |
+| `GET /clocks` | Lists the offsets that aren't 0 as `clocks`, each with its `zone`, `sensor` and `offset_seconds`, by zone and then sensor |
 | `PUT`, `DELETE /neighbors/:first/:second` | Makes two zones neighbors, or ends that. There can be 1,000 pairs |
 | `GET /neighbors` | Lists the pairs |
 | `GET /windows/:time` | The lags and likely sources of the window that has this time |
@@ -104,10 +122,12 @@ With the largest settings and a reading a minute, a window of 1,000 pairs took 4
 1 ms to serve again, and an export of 3,000 windows took 16 s. The largest report took about a
 minute. It uses and keeps the windows' answers, so asking again took under 0.1 s. More readings take
 longer, and a request is stopped after two minutes, or a single window after 10 s of work. If too
-many slow ones run at once, the rest get 429.
+many slow ones run at once, the rest get 429. Each different offset in a zone can add a read to each
+of its windows. With 1,000 in one zone and the shortest windows, an export of 3,000 took 12 s.
 
 Data from before `min_gain` opens with it at 0.3. Reload any open dashboards after that upgrade, and
 keep a copy of the data if you may go back, since the earlier build refuses data with the setting.
+Data from before offsets opens with none. Keep a copy then too, as earlier builds refuse newer data.
 
 ## What's proved, and what's only tested
 The numbers are those of the rules in NOTES.md. A proof covers every input, for the requests that
@@ -116,8 +136,8 @@ get an answer. That a valid request does get one is tested.
 Proved:
 - **Windows (1).** A time's window starts at or before it and ends after it, and no other window has
   that time. Windows are counted from 1970, and the start and the end of a reading's window are
-  times that can be asked about. An export is given a row for each window that its range touches,
-  once and in order.
+  times that can be asked about, whatever its offset. An export is given a row for each window that
+  its range touches, once and in order.
 - **Lags (2).** In a window's answer and in an export's rows, a lag is within the grower's
   `max_lag_steps`, and no lag within that correlates better. Of lags that tie, the nearest to zero
   wins, and none is given if it fits as well the other way around.
@@ -125,13 +145,14 @@ Proved:
   and names the first as the leader. A negative one names the second, and otherwise there's no
   leader. `lag_seconds` is the same lag.
 - **Correlations (4).** A correlation is Pearson's, cut to six places, and is between -1 and 1 with
-  no clamping. Each sample is the rounded mean of the readings that the store finds in its step, and
-  those are all that zone's own.
-- **Late readings (5).** A window's answer depends only on its own readings, the map and the
-  settings. No route can change one of those without giving the window a new revision. Each request
-  asks the cache for the revision that's saved then, and fills it from the same data. So whatever is
-  saved between two requests, they only share an entry if they should get the same answer.
-  A change only gives a window a new revision if one of those three is different afterward.
+  no clamping. Each sample is the rounded mean of the readings that the store finds, and whose `at`
+  plus their sensor's offset is in its step. Those are all that zone's own.
+- **Late readings (5).** A window's answer depends only on the readings that count in it, the map,
+  the settings and the offsets. No route can change one of those without giving the window a new
+  revision. Each request asks the cache for the revision that's saved then, and fills it from the
+  same data. So whatever is saved between two requests, they only share an entry if they should get
+  the same answer. A change only gives a window a new revision if one of those four is different
+  afterward.
 - **Sources (6).** A pair is clear exactly by the rule above, with the grower's settings and the
   correlation at lag 0. A zone is a likely source exactly if it has a clear lead, and leads every
   neighbor that it correlates with by at least the grower's `min_correlation`.
@@ -146,6 +167,11 @@ Proved:
   that one of those windows has in that pair's place.
 - **`min_gain` (9).** It changes no lag or correlation. At 0, a zone is a likely source exactly if
   it correlates strongly with some neighbor, and leads all that it does. Raising it never adds one.
+- **Offsets (11, 12).** If a request to set an offset succeeds, that sensor has it, and no reading,
+  setting, pair or other offset changes. Setting one and then setting it back to 0 leaves the same
+  lags and sources as never setting it, whatever was posted in between. An offset changes no lag or
+  correlation of a pair that doesn't have its zone. Of the spans of time that a window asks the
+  store for, exactly one has each reading that counts in it.
 - **The map and the settings.** If a request to add or remove a pair succeeds, that's done,
   whichever zone it names first, and no other pair changes. If a patch of the settings does, those
   that are saved are the earlier ones with that patch applied.
@@ -153,22 +179,24 @@ Proved:
 The proofs stop at these, which are only tested:
 - **The store.** It's trusted to keep a change once it has replied, and to show it to every later
   request. Tests crash the server, cut the power and fail the disk.
-- **Finding a window's readings.** That the store's walk misses none in the range is tested at each
-  edge, and on a year of readings after a crash. The prover doesn't know the order of these keys.
+- **Finding a window's readings.** That the store's walk gives just those in a span is tested at
+  each edge, and on a year of readings after a crash. The prover doesn't know these keys' order.
 - **The cache.** It's trusted to return what was put in under the same key, so rules 2, 3, 5, 6
-  and 8 to 10 rest on that for a kept answer. Tests race it with late readings and new settings.
+  and 8 to 12 rest on that for a kept answer. Tests race it with late readings, settings and
+  offsets.
 - **What comes in and goes out.** That's reading a request or a patch, rounding its humidities
   to two places, and writing the JSON and the CSV's cells.
 
 Also only tested:
 - That swapping two zones only changes the lag's sign.
 - That earlier data opens, and that `/changes` lists all that came after a revision.
-- That an answer is kept while its revision stays the same, the list of readings, the counts in a
-  receipt, the events, and who may use each route.
+- That an answer is kept while its revision stays the same, the lists of readings and of clocks,
+  the counts in a receipt, the events, and who may use each route.
 
 test/reference.py compares the built server's receipts, answers, exports, reports and lists of
-changed windows with a plain version in Python, exactly, with many ties, and as the map and the
-settings change. slow/largest_reports.py runs the largest reports, and isn't part of the gate.
+changed windows with a plain version in Python, exactly, with many ties, and as the map, the
+settings and the offsets change. slow/largest_reports.py runs the largest reports, and isn't part of
+the gate.
 
-Checked at run time: the ranges of inputs, the limit on pairs, and that a pair is two different
-zones in the order of their names.
+Checked at run time: the ranges of inputs, the limits on pairs and offsets, and that a pair is two
+different zones in the order of their names.
