@@ -131,67 +131,73 @@ Data from before offsets opens with none. Keep a copy then too, as earlier build
 
 ## What's proved, and what's only tested
 The numbers are those of the rules in NOTES.md. A proof covers every input, for the requests that
-get an answer. That a valid request does get one is tested.
+get an answer. That a valid request does get one is only tested, and one that takes too long is
+stopped, as described above.
 
 Proved:
 - **Windows (1).** A time's window starts at or before it and ends after it, and no other window has
-  that time. Windows are counted from 1970, and the start and the end of a reading's window are
-  times that can be asked about, whatever its offset. An export is given a row for each window that
-  its range touches, once and in order.
-- **Lags (2).** In a window's answer and in an export's rows, a lag is within the grower's
-  `max_lag_steps`, and no lag within that correlates better. Of lags that tie, the nearest to zero
-  wins, and none is given if it fits as well the other way around.
+  that time. Windows are counted from 1970. Any reading's window can be asked for by its start, and
+  its end is a valid time too, whatever the offset. An export has a row for each window that its
+  range touches, once and in order.
+- **Lags (2).** In a window's answer and in an export, a lag is within `max_lag_steps`. No lag
+  within that limit correlates better, to six places. A lag only counts if at least
+  `min_overlap_steps` samples line up, and they vary in both zones. Of lags that tie, the nearest to
+  zero wins, and none is given if it fits as well the other way around.
 - **Signs (3).** A positive lag compares the first zone's samples with the second zone's later on,
   and names the first as the leader. A negative one names the second, and otherwise there's no
   leader. `lag_seconds` is the same lag.
 - **Correlations (4).** A correlation is Pearson's, cut to six places, and is between -1 and 1 with
-  no clamping. Each sample is the rounded mean of the readings that the store finds, and whose `at`
-  plus their sensor's offset is in its step. Those are all that zone's own.
-- **Late readings (5).** A window's answer depends only on the readings that count in it, the map,
-  the settings and the offsets. No route can change one of those without giving the window a new
-  revision. Each request asks the cache for the revision that's saved then, and fills it from the
-  same data. So whatever is saved between two requests, they only share an entry if they should get
-  the same answer. A change only gives a window a new revision if one of those four is different
-  afterward.
-- **Sources (6).** A pair is clear exactly by the rule above, with the grower's settings and the
-  correlation at lag 0. A zone is a likely source exactly if it has a clear lead, and leads every
-  neighbor that it correlates with by at least the grower's `min_correlation`.
+  no clamping. It's of the two zones' samples. A sample is the rounded mean of the readings that
+  were found for that zone and step, each counted at its `at` plus its sensor's offset.
+- **Late readings (5).** Once a reading is accepted, no later request gets an out-of-date answer for
+  its window. The same goes for a change to the map, the settings or an offset. A window's answer
+  depends only on those three and its own readings. Its `revision` is new whenever one of them
+  changes, and otherwise stays the same.
+- **Sources (6).** A pair is clear exactly by the rule under "Clear leads". A zone is a likely
+  source exactly if it has a clear lead, and leads every neighbor that it correlates with by at
+  least `min_correlation`.
 - **Readings (7).** A batch is only given a receipt once it's been recorded under the zone, sensor
   and times that were sent. It changes no other reading, and no route can remove one. Unless one
   corrects another, the same readings give the same lags and sources, in any order and any batches,
   however often they're sent.
-- **Reports (8, 10).** A report counts the answer of each window that its range touches, once, and
-  as `/windows` would show it. They all come from one state, which is read after the request came,
-  and `revision` is that state's. It lists each zone of the map once and in order, and each pair.
-  Its counts, consistent sources and medians are as described above. A typical lag is a clear lag
-  that one of those windows has in that pair's place.
+- **Reports (8, 10).** A report counts each window that its range touches once, as `/windows` would
+  show it. All of them are as of one moment after the request came, and so is `revision`. It lists
+  each zone of the map once and in order, and each pair. Its counts, consistent sources and medians
+  are as under "Reading a report". A typical lag is a clear lag that the pair has in one of those
+  windows.
 - **`min_gain` (9).** It changes no lag or correlation. At 0, a zone is a likely source exactly if
   it correlates strongly with some neighbor, and leads all that it does. Raising it never adds one.
 - **Offsets (11, 12).** If a request to set an offset succeeds, that sensor has it, and no reading,
   setting, pair or other offset changes. Setting one and then setting it back to 0 leaves the same
   lags and sources as never setting it, whatever was posted in between. An offset changes no lag or
-  correlation of a pair that doesn't have its zone. Of the spans of time that a window asks the
-  store for, exactly one has each reading that counts in it.
+  correlation of a pair that doesn't have its zone. Whatever the offsets, a window looks for each of
+  its readings exactly once.
 - **The map and the settings.** If a request to add or remove a pair succeeds, that's done,
-  whichever zone it names first, and no other pair changes. If a patch of the settings does, those
-  that are saved are the earlier ones with that patch applied.
+  whichever zone it names first, and no other pair changes. If a patch of the settings succeeds, the
+  saved settings are the earlier ones with that patch applied.
 
-The proofs stop at these, which are only tested:
+A request that's sent again with the same `Idempotency-Key` header gets its first reply, and isn't
+carried out again. So it succeeds even if a later request has undone it.
+
+The rules above rest on these, which are only tested:
 - **The store.** It's trusted to keep a change once it has replied, and to show it to every later
   request. Tests crash the server, cut the power and fail the disk.
-- **Finding a window's readings.** That the store's walk gives just those in a span is tested at
-  each edge, and on a year of readings after a crash. The prover doesn't know these keys' order.
-- **The cache.** It's trusted to return what was put in under the same key, so rules 2, 3, 5, 6
-  and 8 to 12 rest on that for a kept answer. Tests race it with late readings, settings and
-  offsets.
-- **What comes in and goes out.** That's reading a request or a patch, rounding its humidities
-  to two places, and writing the JSON and the CSV's cells.
+- **Finding a window's readings.** It isn't proved that the store finds all of a zone's readings in
+  the times that a window looks at, and no others. So it isn't proved that a sample has each of its
+  readings, just once. That's tested at each edge, and on a year of readings after a crash.
+- **The cache.** Windows and reports use kept answers, and the cache is trusted to give back the one
+  that was kept for that window and revision. Tests race it with late readings, settings and
+  offsets. Exports don't use it.
+- **What comes in and goes out.** That's reading a request, applying a patch, rounding humidities to
+  two places, and writing the JSON and the CSV's cells.
 
 Also only tested:
 - That swapping two zones only changes the lag's sign.
-- That earlier data opens, and that `/changes` lists all that came after a revision.
-- That an answer is kept while its revision stays the same, the lists of readings and of clocks,
-  the counts in a receipt, the events, and who may use each route.
+- That dashboards hear of each change, by `/events` and `/changes`.
+- That an answer is kept, and isn't worked out again, while its revision stays the same.
+- The lists of readings and of clocks, and the counts in a receipt.
+- Who may use each route.
+- That data from an earlier build opens.
 
 test/reference.py compares the built server's receipts, answers, exports, reports and lists of
 changed windows with a plain version in Python, exactly, with many ties, and as the map, the
