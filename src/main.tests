@@ -1065,6 +1065,40 @@ test "whatever fails, the answer is the one for the offset that was saved" {
   })
 }
 
+// The minutes after nine that a page of readings has.
+fn minutes_in(page: Reply) -> List<Int> {
+  items_of(page, "readings", ["at"])
+    .map(at => ((time.parse(at) else panic("that's a time")) - minute(nine)) / 1m)
+}
+
+test "a cursor only goes on with the range that it came from, however that's written" {
+  with_server(() => {
+    _ = post_series("a", nine, [50, 51, 52, 53, 54, 55])
+    first = get_series("a", nine + 3, nine + 6, "&limit=2")
+    expect minutes_in(first) == [3, 4]
+    cursor = "&cursor={first.text_at("next")}"
+
+    for (from, to, minutes) in [(0, 3, [0, 1]), (0, 6, [0, 1]), (3, 7, [3, 4])] {
+      page = get_series("a", nine + from, nine + to, "&limit=2{cursor}")
+      expect minutes_in(page) == minutes and page.json_at("next") != "null"
+    }
+
+    for _ in 0..2 {
+      for query in [
+        "from=2027-01-07T09:03:00Z&to=2027-01-07T09:06:00Z&limit=2",
+        "from=2027-01-07T09:03:00Z&to=2027-01-07T09:06:00Z&limit=5",
+        "from=2027-01-07T10:03:00%2B01:00&to=2027-01-07T09:06:00.000Z&limit=2",
+      ] {
+        last = grower().get("/zones/a/readings?{query}{cursor}")
+        expect minutes_in(last) == [5] and last.json_at("next") == "null"
+      }
+
+      kill()
+      start([])
+    }
+  })
+}
+
 // Creates a pair of neighbors with readings. Every grower shares them.
 fn set_up_customer(name: Str) -> Customer {
   connect("{name}-a", "{name}-b")
