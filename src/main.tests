@@ -1099,6 +1099,52 @@ test "a cursor only goes on with the range that it came from, however that's wri
   })
 }
 
+data Listing { zone: Text, from: Moment, to: Moment }
+
+// Follows `next` to the end. Returns the readings, and each cursor with how many came before it.
+fn Listing.follow(self, first_cursor: Str, limit: Int) -> (List<Text>, List<(Text, Int)>) {
+  var readings = List<Text>(), cursors = List<(Text, Int)>(), cursor: Text = first_cursor
+  loop {
+    query = "from={@from}&to={@to}&limit={limit}&cursor={cursor}"
+    page = grower().get("/zones/{@zone}/readings?{query}")
+    readings.append(items_of(page, "readings", ["at", "sensor"]))
+    if page.json_at("next") == "null" { return (readings, cursors) }
+    cursor = page.text_at("next")
+    cursors.push((cursor, readings.size))
+  }
+}
+
+test "any cursor goes on with its own list, and gives the whole of every other" {
+  set_time_limit(2m)
+  with_server(() => {
+    // One zone's name begins the other's, and some ranges only differ by a microsecond or a sign.
+    times = [-1m, 0s, 1us, 1m, 2m].map(offset => Moment.epoch() + offset)
+    var lists = List<(Listing, List<Text>)>()
+    for zone in ["a", "a-"] {
+      sent = times.map(at => Sent { at, humidity: 50 })
+      for name in ["north", "south"] {
+        batch = json.object().put("sensor", name).put("readings", sent).finish()
+        expect sensor().post("/zones/{zone}/readings", batch).status() == 200
+      }
+
+      for i, from in times {
+        for j in i + 1..times.size {
+          all = times[i..j].flat_map(at => ["{at} north", "{at} south"])
+          lists.push((Listing { zone, from, to: times[j] }, all))
+        }
+      }
+    }
+
+    for (origin, _) in lists {
+      for (cursor, passed) in origin.follow("", 3).1 {
+        for (listing, all) in lists {
+          expect listing.follow(cursor, 5).0 == all[if listing == origin { passed } else { 0 }..]
+        }
+      }
+    }
+  })
+}
+
 // Creates a pair of neighbors with readings. Every grower shares them.
 fn set_up_customer(name: Str) -> Customer {
   connect("{name}-a", "{name}-b")
