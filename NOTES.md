@@ -20,6 +20,8 @@ None.
 11. An offset never changes a stored reading, so setting it back to 0 gives the lags and sources
     that there would be without it.
 12. An offset changes nothing for a pair that doesn't have its zone.
+13. Following `next` to the end skips no reading in the range, even starting with another list's
+    cursor.
 
 ## Other rules
 - One server is for one business, whose growers share all of its zones. Any sensor's token can post
@@ -62,7 +64,8 @@ None.
   export has them in the order of its path.
 - An export puts a ' before a zone's name that a spreadsheet would take for a number or a formula,
   such as 3-4, 007 or -a. A name such as mar12 is left as it is, and may be shown as a date.
-- A list of readings starts from its first page if it's given a `cursor` that isn't its own.
+- A `cursor` belongs to its list's zone, `from` and `to`, however those times are written, and not
+  to its `limit`. With any other, a list of readings starts from its first page.
 - One grower's token can have 100 event streams open, and the next gets 429.
 - A window that hasn't ended has an answer too, from its readings so far.
 - A request that's already running when a reading is accepted may get the answer from before it.

@@ -97,7 +97,7 @@ range includes `from` but not `to`. An error is `{"error": code, "message": text
 | Route | What it does |
 |-|-|
 | `POST /zones/:zone/readings` | Saves up to 5,000 `readings` of 0 to 100%, all or none. Add `"sensor": name` if the zone has several. It replies with how many were `accepted`, and how many `changed` anything |
-| `GET /zones/:zone/readings?from&to` | Lists the series by time, `limit` readings a page (1,000, at most 5,000). Pass `next` back as `cursor` |
+| `GET /zones/:zone/readings?from&to` | Lists the series by time, `limit` readings a page (1,000, at most 5,000). Pass `next` back as `cursor`. With a cursor from another zone or range, it starts from its first page |
 | `PUT /zones/:zone/sensors/:sensor/clock` | Sets that sensor's `offset_seconds`, a whole number from -3,600 to 3,600, in that zone alone. It applies to past windows too. Every sensor starts at 0, and needn't have posted yet. There can be 1,000 that aren't 0, and one more gets 409 |
 | `GET /clocks` | Lists the offsets that aren't 0 as `clocks`, each with its `zone`, `sensor` and `offset_seconds`, by zone and then sensor |
 | `PUT`, `DELETE /neighbors/:first/:second` | Makes two zones neighbors, or ends that. There can be 1,000 pairs |
@@ -196,6 +196,7 @@ Also only tested:
 - That dashboards hear of each change, by `/events` and `/changes`.
 - That an answer is kept, and isn't worked out again, while its revision stays the same.
 - The lists of readings and of clocks, and the counts in a receipt.
+- That following `next` skips no reading, whichever list's cursor it starts with (13).
 - Who may use each route.
 - That data from an earlier build opens.
 

@@ -78,12 +78,16 @@ ReadingsView is Json { writes_null = true }
 
 fn list(_: Staff<Text>, request: Request, zone: Name, wanted: Wanted) -> ReadingsView {
   error.check(wanted.from <= wanted.to, "`from` can't be after `to`", code: "bad_range")
+
+  // The store's cursor doesn't say which range it's from, so ours begin with the list's own tag.
+  tag = "{zone}.{wanted.from.micros()}.{wanted.to.micros()}."
+  cursor = wanted.cursor.strip_prefix(tag) else ""
   database.read(request, state => {
     rows = state.series(zone, wanted.from, wanted.to)
-    page = rows.page(wanted.cursor, wanted.limit, ((_, at, sensor), humidity) => {
+    page = rows.page(cursor, wanted.limit, ((_, at, sensor), humidity) => {
       ReadingView { at, sensor, humidity }
     })
 
-    ReadingsView { readings: page.items, next: page.next }
+    ReadingsView { readings: page.items, next: page.next.map(next => tag + next) }
   })
 }
