@@ -6,6 +6,7 @@ import os
 import subprocess
 
 TOKEN = "a-grower-token-for-tests"
+SENSOR_TOKEN = "a-sensor-token-for-tests"
 
 
 def timestamp(seconds):
@@ -22,7 +23,7 @@ class Server:
         assert self.process.wait(60) == 0, "the server didn't stop cleanly"
 
     def start(self):
-        tokens = {"GROWER_TOKENS": f"ann:{TOKEN}", "SENSOR_TOKENS": "probe:a-sensor-token-for-tests"}
+        tokens = {"GROWER_TOKENS": f"ann:{TOKEN}", "SENSOR_TOKENS": f"probe:{SENSOR_TOKEN}"}
         self.process = subprocess.Popen(
             [os.environ["PROGRAM"]], env=os.environ | tokens, stdout=subprocess.PIPE
         )
