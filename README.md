@@ -176,8 +176,9 @@ Proved:
   whichever zone it names first, and no other pair changes. If a patch of the settings succeeds, the
   saved settings are the earlier ones with that patch applied.
 
-A request that's sent again with the same `Idempotency-Key` header gets its first reply, and isn't
-carried out again. So it succeeds even if a later request has undone it.
+A request that's sent again within a day with the same `Idempotency-Key` header gets its first
+reply, and isn't carried out again. So it succeeds even if a later request has undone it. A token
+can use any number of keys. test/many_keys.py tries 115,200 in a day.
 
 The rules above rest on these, which are only tested:
 - **The store.** It's trusted to keep a change once it has replied, and to show it to every later

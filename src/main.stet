@@ -38,9 +38,13 @@ fn main() {
     staff_role: access.grower_role,
   }
 
+  // Any number of sensors may share a token, and send a key with each reading. Keys are kept on
+  // disk, and only for a day.
+  store_options = saved_state.Options { max_idempotency_keys_per_caller: system.no_limit }
+
   // Check the settings first, since opening the data may upgrade it, and that can't be undone.
   http_config.validate(host)
-  with saved_state.Store = saved_state_disk.open(database) {
+  with saved_state.Store = saved_state_disk.open(database, store_options) {
     cores.each(config.core_count(port), _ => {
       http.serve(
         host,

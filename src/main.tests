@@ -50,6 +50,16 @@ test "readings survive a crash, and a batch that's sent again changes nothing" {
   })
 }
 
+test "a post that's repeated with its key gets its first reply for a day" {
+  with_server(() => {
+    keyed = sensor().with_header("idempotency-key", "first-reading")
+    batch = json.object().put("readings", each_minute(0, [50])).finish()
+    expect keyed.post("/zones/a/readings", batch).int_at("changed") == 1
+    scenarios.wait(24h - 1m)
+    expect keyed.post("/zones/a/readings", batch).int_at("changed") == 1
+  })
+}
+
 test "a batch with a bad reading is refused whole" {
   with_server(() => {
     good = `{"at":"2027-01-01T00:00:00Z","humidity":50}`
