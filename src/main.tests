@@ -653,6 +653,64 @@ test "a lead that can't be compared with lag 0 is only clear with min_gain 0" {
   })
 }
 
+// The first pair's lag and three correlations, and then the likely sources, in the window at nine.
+fn verdict() -> Text {
+  answer = window_at(nine)
+  fields = ["lag_steps", "correlation", "zero_lag_correlation", "reverse_correlation"]
+  fit = fields.map(field => answer.json_at("pairs.0.{field}")).join(" ")
+  "{fit} {answer.json_at("likely_sources")}"
+}
+
+fn is_clear() -> Bool { window_at(nine).json_at("pairs.0.clear") == "true" }
+
+test "misting on a timer names no source, unless the limit leaves out its echo" {
+  with_server(() => {
+    set_up_pair()
+    retune(`{"window_steps":20,"max_lag_steps":4}`)
+    misted = List.filled_by(20, step => [60, 80, 70, 62, 60][step % 5])
+    post_pair(nine, misted, [60] + misted[..18] + [64])
+    expect sources_at_nine() == "[]"
+    expect lead_of(0) == `-4 "b" 1.000000 0.040340 false`
+    expect verdict() == "-4 1.000000 0.040340 0.998368 []"
+    expect rows_of(export("b", "a", nine, nine + 20))[1]
+      .ends_with(",4,240,1.000000,0.040340,false,0.998368")
+
+    retune(`{"min_gain":0.001701}`)
+    expect not is_clear() and sources_at_nine() == "[]"
+    for settings in [`{"min_gain":0.0017}`, `{"min_gain":0}`] {
+      retune(settings)
+      expect is_clear() and sources_at_nine() == `["b"]`
+    }
+
+    retune(`{"min_gain":0.3,"max_lag_steps":2}`)
+    expect verdict() == `1 0.998368 0.040340 -0.542532 ["a"]`
+    retune(`{"max_lag_steps":0}`)
+    expect verdict() == "0 0.040340 0.040340 null []"
+  })
+}
+
+fn post_from(zone: Str, name: Str, sent: [Sent]) -> Reply {
+  batch = json.object().put("sensor", name).put("readings", sent).finish()
+  sensor().post("/zones/{zone}/readings", batch)
+}
+
+test "probes that differ a little and post in turn name no source" {
+  with_server(() => {
+    set_up_pair()
+    for step in 0..10 {
+      for (zone, turn) in [("a", step % 3), ("b", (step + 1) % 3)] {
+        sent = each_minute(nine + step, [68 + 2 * turn])
+        expect post_from(zone, "p{turn + 1}", sent).status() == 200
+      }
+    }
+
+    expect sources_at_nine() == "[]"
+    expect verdict() == "-1 1.000000 -0.466252 1.000000 []" and not is_clear()
+    retune(`{"min_gain":0}`)
+    expect sources_at_nine() == `["b"]`
+  })
+}
+
 // The report for a range of minutes after nine.
 fn report(from: Int, to: Int) -> Reply {
   grower().get("/sources?from={minute(nine + from)}&to={minute(nine + to)}")
