@@ -711,6 +711,20 @@ test "probes that differ a little and post in turn name no source" {
   })
 }
 
+type Level = Int where 0 <= it <= 100
+type Cycle = List<Level> where 1 <= it.size <= 6
+type Delay = Int where 0 <= it <= 6
+
+test "no cycle that fits within the limit names a source" (cycle: Cycle, delay: Delay) {
+  with_server(() => {
+    connect("a", "b")
+    retune(`{"window_steps":20,"max_lag_steps":6,"min_overlap_steps":4,"min_gain":0.000001}`)
+    repeated = List.filled_by(20 + delay, step => Int(cycle[step % cycle.size]))
+    post_pair(nine, repeated[delay..], repeated[..20])
+    expect sources_at_nine() == "[]"
+  })
+}
+
 // The report for a range of minutes after nine.
 fn report(from: Int, to: Int) -> Reply {
   grower().get("/sources?from={minute(nine + from)}&to={minute(nine + to)}")

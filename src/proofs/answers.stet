@@ -62,6 +62,27 @@ pub proof fn gain_changes_no_link(one: State, other: State, window: Window, pair
   same_inputs_give_same_samples(one, other, pair.second, window)
 }
 
+// A lead is never clear if the readings could about as well show the other zone leading, as they do
+// when they repeat. `echo` is any lag the other way.
+pub proof fn a_clear_lead_beats_every_echo(state: State, window: Window, pair: Pair, echo: Int) {
+  spec tuning = state.tuning
+
+  require -tuning.max_lag_steps <= echo <= tuning.max_lag_steps
+
+  claim if link_for(state, window, pair) is some(link)
+      and link.is_clear(tuning.thresholds())
+      and link.fit is some(fit)
+      and fit.lag is some(lag)
+      and ((lag > 0 and echo < 0) or (lag < 0 and echo > 0))
+      and samples_of(state, pair.first, window) is some(first)
+      and samples_of(state, pair.second, window) is some(second)
+      and tuning.search().correlation_at(first, second, 0) is some(at_zero)
+      and tuning.search().correlation_at(first, second, echo) is some(other_way) {
+    (fit.correlation.units - other_way.units) * 1_000_000
+      >= tuning.min_gain.units * (1_000_000 - at_zero.units)
+  }
+}
+
 // A pair's lag and correlations stay as they were, unless the offset is in one of its zones.
 pub proof fn an_offset_changes_no_other_pair(
   before: State,
