@@ -50,9 +50,9 @@ None.
   wins. If it's the same lag in both directions, the correlation is reported with no lag.
 - In rules 6 and 9, only a correlation of at least `min_correlation` is strong, or counts as
   leading. A weaker pair still shows its lag and its `leader`.
-- A pair is `clear` if it has a leader, is strong, and its `correlation - zero_lag_correlation` is
-  at least `min_gain * (1 - zero_lag_correlation)`, with nothing rounded. With no correlation at lag
-  0, that last test only passes if `min_gain` is 0.
+- A pair is `clear` if it has a leader, is strong, and its `correlation` beats `zero_lag_correlation`
+  and any `reverse_correlation` by at least `min_gain * (1 - zero_lag_correlation)`, with nothing
+  rounded. With no correlation at lag 0, that last test only passes if `min_gain` is 0.
 - A strong pair that isn't clear still counts against a zone that doesn't lead it. So two neighbors
   that turn damp in the same step keep each other from being likely sources.
 - A report's consistent source is a likely source in at least 3 windows, and in at least three times
@@ -73,8 +73,9 @@ None.
   several changes may share one. `/changes` says `all` after a change to the map, the settings or an
   offset, and if `after` is missing or hasn't been reached.
 - Dashboards have to be reloaded after a restore from a backup. Revisions go back with the data, so
-  `/changes` can then leave out windows. The same goes for the upgrade that brought `min_gain`,
-  which can take a likely source from a past window without changing its revision.
+  `/changes` can then leave out windows. The same goes for the upgrades that brought `min_gain` and
+  `reverse_correlation`, which can take a likely source from a past window without changing its
+  revision.
 - Slow requests get 429 if too many run at once, and aren't queued. With the largest settings, even
   a window with no readings is slow. Dashboards only share its work if no reading came between.
 - A long report may start again as of a later moment, if the store drops the data that it was

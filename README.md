@@ -37,7 +37,7 @@ The window's answer is:
     {"start":"2027-01-07T09:00:00.000Z","end":"2027-01-07T09:10:00.000Z","revision":11,
      "pairs":[{"first":"bay-1","second":"bay-2","lag_steps":1,"lag_seconds":60,
                "correlation":0.996135,"leader":"bay-1",
-               "zero_lag_correlation":-0.165562,"clear":true}],
+               "zero_lag_correlation":-0.165562,"clear":true,"reverse_correlation":null}],
      "likely_sources":["bay-1"]}
 
 The report covers that window and two with no readings. One isn't enough for a consistent source:
@@ -56,12 +56,28 @@ its correlation is at least `min_correlation`, and
 
     correlation - zero_lag_correlation >= min_gain * (1 - zero_lag_correlation)
 
+Readings that repeat, as with misting on a timer, also fit at an echo of their lag in the other
+direction. `reverse_correlation` is the highest correlation at any lag that counts, within the
+limit, in the direction opposite to the pair's lag. It's null if there's no leader or no such lag,
+and otherwise a clear lead also needs
+
+    correlation - reverse_correlation >= min_gain * (1 - zero_lag_correlation)
+
 With the default `min_gain` of 0.3, the lag has to make up 30% of what lag 0 falls short of 1. Raise
 it if the swing still names sources, or lower it to catch fainter damp. At 0, any lead that's strong
 enough is clear, and otherwise a pair with no correlation at lag 0 never is. A likely source has at
 least one clear lead, and leads every neighbor that it correlates with by `min_correlation`.
 
 A clear lead is one simple rule. It can miss faint damp, and it can be fooled by chance.
+
+**A cycle hides a real lead** unless `max_lag_steps` admits the true lag but not its echo the other
+way. If bay 1 is misted every 30 minutes and bay 2 follows 5 minutes later, the echo has bay 2
+leading by 25, so set a limit of at least 5 minutes and well under 25. **Admitting just the echo
+names the wrong bay,** as that same limit would if bay 2 really followed 25 minutes later.
+
+**Choose a step that has a reading from every probe in a zone.** Probes that differ a little and
+post in turn make a cycle of their own, which can hide real damp. If three take turns, one a minute,
+set `step_seconds` to 180.
 
 ## Reading a report
 | Field | Meaning |
@@ -111,12 +127,12 @@ range includes `from` but not `to`. An error is `{"error": code, "message": text
 
 | Setting | Default | Range | Meaning |
 |-|-|-|-|
-| `step_seconds` | 60 | 1 to 3,600 | One sample step. It shouldn't be shorter than the time between a zone's readings |
+| `step_seconds` | 60 | 1 to 3,600 | One sample step. It should have a reading from every probe in a zone |
 | `window_steps` | 180 | 3 to 1,440 | A window's length. It's at least the next two added together |
 | `max_lag_steps` | 30 | 0 to 360 | The limit on a lag, in either direction |
 | `min_overlap_steps` | 30 | 3 to 1,440 | How many samples have to line up for a lag to count |
 | `min_correlation` | 0.7 | above 0, up to 1 | How strong a correlation has to be to count toward a source |
-| `min_gain` | 0.3 | 0 to 1, with at most six places | How much better than lag 0 a lead has to fit to be clear |
+| `min_gain` | 0.3 | 0 to 1, with at most six places | How much better than lag 0, and than any lag the other way, a lead has to fit to be clear |
 
 With the largest settings and a reading a minute, a window of 1,000 pairs took 4 s to work out and
 1 ms to serve again, and an export of 3,000 windows took 16 s. The largest report took about a
@@ -128,6 +144,8 @@ of its windows. With 1,000 in one zone and the shortest windows, an export of 3,
 Data from before `min_gain` opens with it at 0.3. Reload any open dashboards after that upgrade, and
 keep a copy of the data if you may go back, since the earlier build refuses data with the setting.
 Data from before offsets opens with none. Keep a copy then too, as earlier builds refuse newer data.
+Reload dashboards after the upgrade that brought `reverse_correlation` too, since it applies to past
+windows.
 
 ## What's proved, and what's only tested
 The numbers are those of the rules in NOTES.md. A proof covers every input, for the requests that

@@ -37,7 +37,7 @@ pub fn work_out(state: State, window: Window, pairs: [Pair]) -> List<Link> {
     if link.fit?.lag is some(lag) { lag.abs() <= state.tuning.max_lag_steps }
   }
 
-  claim every link in result { link.is_no_worse_than_zero() }
+  claim every link in result { link.has_best_fit() }
 
   var samples = Map<Text, Samples>()  // Each zone is read once, however many neighbors it has.
   for pair in pairs {

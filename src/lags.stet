@@ -9,7 +9,8 @@ pub data Search { max_lag: MaxLag, min_overlap: WindowSteps }
 
 // `lag` is how many steps later the second zone does what the first did. It's none if the same lag
 // fits equally well in both directions, so that there's no telling which zone leads.
-pub data Fit { lag: Int?, correlation: Correlation }
+// `reverse_correlation` is the best that any lag does in the direction opposite to `lag`.
+pub data Fit { lag: Int?, correlation: Correlation, reverse_correlation: Correlation? = none }
 
 // The first zone's sample at each of the first `count` steps, beside the second zone's `lag` steps
 // later. This is what gives a lag its sign.
@@ -53,6 +54,22 @@ pub fn Search.correlation_at(self, first: Samples, second: Samples, lag: Lag) ->
   pearson(points)
 }
 
+// Whether `top` is the highest correlation at the lags from `low` until just before `high`, or is
+// none if they have none.
+spec fn Search.is_highest(
+  self,
+  top: Correlation?,
+  first: Samples,
+  second: Samples,
+  low: Lag,
+  high: Lag,
+) -> Bool {
+  (top is none or any lag in low..high { @correlation_at(first, second, lag) == top })
+    and (every lag in low..high {
+      if @correlation_at(first, second, lag) is some(other) { top is some(most) and other <= most }
+    })
+}
+
 // Returns none if there's no correlation at any lag. Of lags that tie, the nearest to zero wins.
 pub fn Search.best_fit(self, first: Samples, second: Samples) -> Fit? {
   // The lag is within the limit, and the correlation is the one at that lag.
@@ -90,7 +107,17 @@ pub fn Search.best_fit(self, first: Samples, second: Samples) -> Fit? {
     }
   }
 
+  // The reverse correlation is the highest the other way, and there's none without a leader.
+  claim if result is some(fit) {
+    match fit.lag {
+      some(lag) if lag > 0 => @is_highest(fit.reverse_correlation, first, second, -@max_lag, 0)
+      some(lag) if lag < 0 => @is_highest(fit.reverse_correlation, first, second, 1, @max_lag + 1)
+      else => fit.reverse_correlation is none
+    }
+  }
+
   var best = @correlation_at(first, second, 0).map(correlation => Fit { lag: 0, correlation })
+  var best_first_ahead: Correlation? = none, best_second_ahead: Correlation? = none
   for distance in 1..@max_lag + 1 {
     // `best` meets the claims above, for the lags that have been tried.
     invariant if best is some(fit) and fit.lag is some(lag) {
@@ -119,14 +146,30 @@ pub fn Search.best_fit(self, first: Samples, second: Samples) -> Fit? {
       }
     }
 
+    invariant @is_highest(best_first_ahead, first, second, 1, distance)
+    invariant @is_highest(best_second_ahead, first, second, 1 - distance, 0)
+
     first_ahead = @correlation_at(first, second, distance)
     second_ahead = @correlation_at(first, second, -distance)
+    best_first_ahead = higher(best_first_ahead, first_ahead)
+    best_second_ahead = higher(best_second_ahead, second_ahead)
     fit = better_direction(distance, first_ahead, second_ahead) else continue
     if best is some(nearer) and nearer.correlation >= fit.correlation { continue }
     best = fit
   }
 
-  best
+  best.map(fit => Fit {
+    ..fit,
+    reverse_correlation: match fit.lag {
+      some(lag) if lag > 0 => best_second_ahead
+      some(lag) if lag < 0 => best_first_ahead
+      else => none
+    },
+  })
+}
+
+fn higher(one: Correlation?, other: Correlation?) -> Correlation? {
+  if one is some(a) and other is some(b) { max(a, b) } else { one else other }
 }
 
 fn better_direction(

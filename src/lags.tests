@@ -7,7 +7,9 @@ fn spell_at(peak: Int) -> Samples {
 
 test "the lag is positive when the first zone turns damp first" {
   delay = each(-3..=3)
-  expect search.best_fit(spell_at(5), spell_at(5 + delay)) == Fit { lag: delay, correlation: 1 }
+  expect search.best_fit(spell_at(5), spell_at(5 + delay)) is some(fit)
+    and fit.lag == delay
+    and fit.correlation == 1
 }
 
 test "a delay past the limit is reported as the limit, with a weaker correlation" {
@@ -20,7 +22,7 @@ test "a missing sample doesn't shift the ones after it" {
   var first = spell_at(4), second = spell_at(6)
   first[1] = none
   second[5] = none
-  expect search.best_fit(first, second) == Fit { lag: 2, correlation: 1 }
+  expect search.best_fit(first, second) is some(fit) and fit.lag == 2 and fit.correlation == 1
 }
 
 test "there's no fit for a flat series, or for too few samples" {
@@ -45,8 +47,14 @@ test "of two lags that fit perfectly in opposite directions, the nearer wins" {
   first: Samples = [1, 5, 9, 1, 5, 9, 1, 5, 9]
   second: Samples = [9, 1, 5, 9, 1, 5, 9, 1, 5]
   expect search.correlation_at(first, second, -2) == 1
-  expect search.best_fit(first, second) == Fit { lag: 1, correlation: 1 }
-  expect search.best_fit(second, first) == Fit { lag: -1, correlation: 1 }
+  expect search.best_fit(first, second) == Fit { lag: 1, correlation: 1, reverse_correlation: 1 }
+  expect search.best_fit(second, first) == Fit { lag: -1, correlation: 1, reverse_correlation: 1 }
+}
+
+test "the reverse correlation is the highest the other way, of the lags that count" {
+  expect search.best_fit(spell_at(4), spell_at(6))?.reverse_correlation == -0.307692
+  expect search.best_fit(spell_at(4), spell_at(3))?.reverse_correlation == 0.166666
+  expect search.best_fit([1, 5, 2, 7, none], [3, 1, 5, 2, 7]) == Fit { lag: 1, correlation: 1 }
 }
 
 test "opposite series get a negative correlation, when nothing better is in reach" {

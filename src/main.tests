@@ -224,11 +224,11 @@ test "damp that spreads from the middle bay is traced to it" {
     expect answer.text_at("start") == "2027-01-01T00:12:00.000Z"
     expect answer.text_at("end") == "2027-01-01T00:24:00.000Z"
     expect answer.json_at("pairs.0")
-      == `{"first":"a","second":"b","lag_steps":-2,"lag_seconds":-120,"correlation":1.000000,"leader":"b","zero_lag_correlation":0.204081,"clear":true}`
+      == `{"first":"a","second":"b","lag_steps":-2,"lag_seconds":-120,"correlation":1.000000,"leader":"b","zero_lag_correlation":0.204081,"clear":true,"reverse_correlation":-0.307692}`
     expect answer.json_at("pairs.1")
-      == `{"first":"b","second":"c","lag_steps":1,"lag_seconds":60,"correlation":1.000000,"leader":"b","zero_lag_correlation":0.730612,"clear":true}`
+      == `{"first":"b","second":"c","lag_steps":1,"lag_seconds":60,"correlation":1.000000,"leader":"b","zero_lag_correlation":0.730612,"clear":true,"reverse_correlation":0.166666}`
     expect answer.json_at("pairs.2")
-      == `{"first":"c","second":"d","lag_steps":null,"lag_seconds":null,"correlation":null,"leader":null,"zero_lag_correlation":null,"clear":false}`
+      == `{"first":"c","second":"d","lag_steps":null,"lag_seconds":null,"correlation":null,"leader":null,"zero_lag_correlation":null,"clear":false,"reverse_correlation":null}`
     expect answer.json_at("likely_sources") == `["b"]`
 
     for outside in [11, 24] {
@@ -246,7 +246,7 @@ test "two zones that take turns have a correlation but no leader, even from a ke
     for _ in 0..2 {
       answer = window_at(0)
       expect answer.json_at("pairs.0")
-        == `{"first":"a","second":"b","lag_steps":null,"lag_seconds":null,"correlation":1.000000,"leader":null,"zero_lag_correlation":-1.000000,"clear":false}`
+        == `{"first":"a","second":"b","lag_steps":null,"lag_seconds":null,"correlation":1.000000,"leader":null,"zero_lag_correlation":-1.000000,"clear":false,"reverse_correlation":null}`
       expect answer.json_at("likely_sources") == "[]"
     }
   })
@@ -291,7 +291,7 @@ test "the first and last windows can be read by the start and end that a dashboa
     listed = grower().get("/zones/a/readings?from={from}&to={to}")
     expect listed.status() == 200 and listed.int_at("readings.size") == 1
     expect rows_of(grower().get("/neighbors/a/b/lags.csv?from={from}&to={to}"))[1..]
-      == ["a,b,,{from},{to},,,,,false"]
+      == ["a,b,,{from},{to},,,,,false,"]
   })
 }
 
@@ -437,7 +437,7 @@ test "a window's parts may arrive at once and in any order, while it's being rea
     })
 
     expect window_at(0).json_at("pairs.0")
-      == `{"first":"a","second":"b","lag_steps":2,"lag_seconds":120,"correlation":1.000000,"leader":"a","zero_lag_correlation":0.204081,"clear":true}`
+      == `{"first":"a","second":"b","lag_steps":2,"lag_seconds":120,"correlation":1.000000,"leader":"a","zero_lag_correlation":0.204081,"clear":true,"reverse_correlation":-0.307692}`
   })
 }
 
@@ -555,16 +555,16 @@ test "a pair's lags are exported with a row for each window, in the order that t
     expect sheet.header("content-disposition").contains("lags.a.b.csv")
     expect sheet.body.starts_with("\u{feff}")  // Excel needs this mark.
     expect rows_of(sheet) == [
-      "first,second,leader,start,end,lag_steps,lag_seconds,correlation,zero_lag_correlation,clear",
-      "a,b,a,2027-01-01T00:00:00.000Z,2027-01-01T00:12:00.000Z,2,120,1.000000,0.204081,true",
-      "a,b,,2027-01-01T00:12:00.000Z,2027-01-01T00:24:00.000Z,,,,,false",
+      "first,second,leader,start,end,lag_steps,lag_seconds,correlation,zero_lag_correlation,clear,reverse_correlation",
+      "a,b,a,2027-01-01T00:00:00.000Z,2027-01-01T00:12:00.000Z,2,120,1.000000,0.204081,true,-0.307692",
+      "a,b,,2027-01-01T00:12:00.000Z,2027-01-01T00:24:00.000Z,,,,,false,",
     ]
 
     expect rows_of(export("b", "a", 0, 12))[1]
-      == "b,a,a,2027-01-01T00:00:00.000Z,2027-01-01T00:12:00.000Z,-2,-120,1.000000,0.204081,true"
+      == "b,a,a,2027-01-01T00:00:00.000Z,2027-01-01T00:12:00.000Z,-2,-120,1.000000,0.204081,true,-0.307692"
 
     _ = post_series("b", 0, spell_at(3))
-    expect rows_of(export("a", "b", 0, 12))[1].ends_with(",-1,-60,1.000000,0.730612,true")
+    expect rows_of(export("a", "b", 0, 12))[1].ends_with(",-1,-60,1.000000,0.730612,true,0.166666")
   })
 }
 
@@ -616,7 +616,7 @@ test "a damp spell is a clear lead, and names its source unless a neighbor keeps
     retune(`{"min_gain":1}`)
     expect lead_of(0) == `1 "a" 1.000000 0.337367 true` and sources_at_nine() == `["a"]`
     expect rows_of(export("b", "a", nine, nine + 10))[1]
-      == "b,a,a,2027-01-07T09:00:00.000Z,2027-01-07T09:10:00.000Z,-1,-60,1.000000,0.337367,true"
+      == "b,a,a,2027-01-07T09:00:00.000Z,2027-01-07T09:10:00.000Z,-1,-60,1.000000,0.337367,true,-0.221884"
 
     connect("a", "c")
     _ = post_series("c", nine, spell_0)
@@ -633,12 +633,24 @@ test "the day's swing isn't a clear lead, unless min_gain is low enough" {
     expect lead_of(0) == `-1 "b" 0.995806 0.994032 false` and sources_at_nine() == "[]"
 
     seen = window_at(nine).json_at("revision")
-    retune(`{"min_gain":0.297252}`)
+    retune(`{"min_gain":0.04943}`)
     expect lead_of(0) == `-1 "b" 0.995806 0.994032 true` and sources_at_nine() == `["b"]`
     expect changes_after(seen).json_at("all") == "true"
 
-    retune(`{"min_gain":0.297253}`)
-    expect lead_of(0) == `-1 "b" 0.995806 0.994032 false` and sources_at_nine() == "[]"
+    for settings in [`{"min_gain":0.049431}`, `{"min_gain":0.297252}`] {
+      retune(settings)
+      expect verdict() == "-1 0.995806 0.994032 0.995511 []" and not is_clear()
+    }
+  })
+}
+
+test "README.md's example names bay-1" {
+  with_server(() => {
+    retune(`{"window_steps":10,"max_lag_steps":2,"min_overlap_steps":4}`)
+    connect("bay-1", "bay-2")
+    _ = post_series("bay-1", nine, [60, 85, 75, 62, 60])
+    _ = post_series("bay-2", nine + 1, [58, 80, 73, 61])
+    expect verdict() == `1 0.996135 -0.165562 null ["bay-1"]`
   })
 }
 

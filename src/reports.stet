@@ -135,7 +135,7 @@ fn lag_table(rows: [LagRow]) -> csv.Writer {
   var sheet = csv.Writer.for_people(',', [:words, :words, :words])
   sheet.write_row([
     "first", "second", "leader", "start", "end", "lag_steps", "lag_seconds", "correlation",
-    "zero_lag_correlation", "clear",
+    "zero_lag_correlation", "clear", "reverse_correlation",
   ])
   for row in rows { add_row(edit sheet, row) }
 
@@ -155,6 +155,7 @@ fn add_row(edit sheet: csv.Writer, row: LagRow) {
     lag.correlation.map(correlation => "{correlation}") else "",
     lag.zero_lag_correlation.map(correlation => "{correlation}") else "",
     "{lag.clear}",
+    lag.reverse_correlation.map(correlation => "{correlation}") else "",
   ])
 }
 

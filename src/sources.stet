@@ -26,7 +26,8 @@ pub type Gain = Millionths where 0 <= it <= 1
 pub data Thresholds { min_correlation: Correlation, min_gain: Gain }
 
 // Whether a zone leads, and its lag fits so much better than none that it isn't just the day's
-// swing, which correlates at every lag.
+// swing, which correlates at every lag. It has to beat every lag the other way by as much, since
+// readings that repeat fit in both directions.
 pub fn Link.is_clear(self, thresholds: Thresholds) -> Bool {
   claim never panics
   claim result
@@ -36,8 +37,12 @@ pub fn Link.is_clear(self, thresholds: Thresholds) -> Bool {
       and fit.correlation >= thresholds.min_correlation
       and match @zero_lag_correlation {
         some(at_zero) => fit.correlation.units * 1_000_000
-          >= thresholds.min_gain.units * 1_000_000
-            + (1_000_000 - thresholds.min_gain.units) * at_zero.units
+            >= thresholds.min_gain.units * 1_000_000
+              + (1_000_000 - thresholds.min_gain.units) * at_zero.units
+          and (if fit.reverse_correlation is some(other_way) {
+            (fit.correlation.units - other_way.units) * 1_000_000
+              >= thresholds.min_gain.units * (1_000_000 - at_zero.units)
+          })
         none => thresholds.min_gain == 0
       })
 
@@ -51,9 +56,14 @@ pub fn Link.is_clear(self, thresholds: Thresholds) -> Bool {
   fit = @fit else return false
   if @leader() is none or fit.correlation < thresholds.min_correlation { return false }
   at_zero = @zero_lag_correlation else return thresholds.min_gain == 0
+  runner_up = if fit.reverse_correlation is some(other_way) {
+    max(at_zero, other_way)
+  } else {
+    at_zero
+  }
 
   // Both sides have twelve places, so nothing is rounded.
-  (fit.correlation.units - at_zero.units) * 1_000_000
+  (fit.correlation.units - runner_up.units) * 1_000_000
     >= thresholds.min_gain.units * (1_000_000 - at_zero.units)
 }
 

@@ -4,10 +4,11 @@ fn link(
   lag: Int?,
   correlation: Correlation = 0.9,
   at_zero: Correlation? = 0,
+  other_way: Correlation? = none,
 ) -> Link {
   Link {
     pair: Pair { first, second },
-    fit: Fit { lag, correlation },
+    fit: Fit { lag, correlation, reverse_correlation: other_way },
     zero_lag_correlation: at_zero,
   }
 }
@@ -20,6 +21,14 @@ test "a lead is clear if it makes up just enough of what lag 0 falls short by" {
   expect not link("a", "b", lag, 0.859999, at_zero: 0.8).is_clear(with_gain(0.3))
   expect link("a", "b", lag, 0.8, at_zero: -1).is_clear(with_gain(0.9))
   expect not link("a", "b", lag, 0.8, at_zero: -1).is_clear(with_gain(0.900001))
+}
+
+test "a clear lead beats the other direction by as much as it has to beat lag 0" {
+  lag = each(1, -2)
+  expect link("a", "b", lag, 0.95, at_zero: 0.8, other_way: 0.89).is_clear(with_gain(0.3))
+  expect not link("a", "b", lag, 0.95, at_zero: 0.8, other_way: 0.890001).is_clear(with_gain(0.3))
+  expect not link("a", "b", lag, 0.85, at_zero: 0.8, other_way: -1).is_clear(with_gain(0.3))
+  expect link("a", "b", lag, 1, at_zero: each(some(0), none), other_way: 1).is_clear(with_gain(0))
 }
 
 test "the gain that's needed isn't rounded to six places" {

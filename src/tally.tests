@@ -9,6 +9,7 @@ fn lead(first: Str, second: Str, steps: Int, clear: Bool = true) -> LagView {
     leader: if steps > 0 { first } else { second },
     zero_lag_correlation: if clear { 0.1 } else { 0.89 },
     clear,
+    reverse_correlation: none,
   }
 }
 

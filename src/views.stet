@@ -16,6 +16,7 @@ pub data LagView {
   leader: Text?,
   zero_lag_correlation: Correlation?,
   clear: Bool,
+  reverse_correlation: Correlation?,
 }
 
 pub LagView is Json { writes_null = true }
@@ -25,6 +26,7 @@ pub fn lag_view(link: Link, tuning: Tuning) -> LagView {
   claim result.first == link.pair.first and result.second == link.pair.second
   claim result.lag_steps == link.fit?.lag and result.correlation == link.fit?.correlation
   claim result.zero_lag_correlation == link.zero_lag_correlation
+  claim result.reverse_correlation == link.fit?.reverse_correlation
   claim result.clear == link.is_clear(tuning.thresholds())
   claim if result.lag_steps is some(lag) and lag > 0 { result.leader == result.first }
   claim if result.lag_steps is some(lag) and lag < 0 { result.leader == result.second }
@@ -45,6 +47,7 @@ pub fn lag_view(link: Link, tuning: Tuning) -> LagView {
     leader: link.leader(),
     zero_lag_correlation: link.zero_lag_correlation,
     clear: link.is_clear(tuning.thresholds()),
+    reverse_correlation: link.fit?.reverse_correlation,
   }
 }
 

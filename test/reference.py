@@ -231,10 +231,11 @@ def check_offsets(both):
     assert all(lag["correlation"] is not None for lag in answers()[3]["pairs"])
 
 
-random.seed(1)
-with Server() as server:
-    both = Both(server)
-    check_noisy_damp(both)
-    check_swing_without_damp(both)
-    check_ties_and_settings(both)
-    check_offsets(both)
+if __name__ == "__main__":
+    random.seed(1)
+    with Server() as server:
+        both = Both(server)
+        check_noisy_damp(both)
+        check_swing_without_damp(both)
+        check_ties_and_settings(both)
+        check_offsets(both)

@@ -1,9 +1,13 @@
 // What `min_gain` can and can't do to a window's likely sources.
 part of sources
 
-// Whether the best fit is at least as good as the one at lag 0, as it is in any window's answer.
-pub spec fn Link.is_no_worse_than_zero(self) -> Bool {
-  if @zero_lag_correlation is some(at_zero) { @fit is some(fit) and at_zero <= fit.correlation }
+// Whether the best fit is at least as good as those at lag 0 and the other way, as it is in any
+// window's answer.
+pub spec fn Link.has_best_fit(self) -> Bool {
+  (if @zero_lag_correlation is some(at_zero) { @fit is some(fit) and at_zero <= fit.correlation })
+    and (if @fit is some(fit) and fit.reverse_correlation is some(other_way) {
+      other_way <= fit.correlation
+    })
 }
 
 // The rule from before there was a `min_gain`.
@@ -16,7 +20,7 @@ pub spec fn leads_its_strong_neighbors(links: [Link], zone: Str, strong: Correla
 
 pub proof fn no_gain_drops_no_source(links: [Link], thresholds: Thresholds, zone: Text) {
   require thresholds.min_gain == 0
-  require every link in links { link.is_no_worse_than_zero() }
+  require every link in links { link.has_best_fit() }
 
   claim likely_sources(links, thresholds).has(zone)
     == leads_its_strong_neighbors(links, zone, thresholds.min_correlation)

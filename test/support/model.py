@@ -126,17 +126,21 @@ class Model:
             self.ties["zero" if nearest == [0] else "nearer"] += 1
         return nearest[0], best
 
-    def is_clear(self, lag, strength, at_zero):
+    def is_clear(self, lag, strength, at_zero, reverse):
         gain = Fraction(str(self.settings["min_gain"]))
         if not lag or strength < Decimal(str(self.settings["min_correlation"])):
             return False
         if at_zero is None:
             return gain == 0
-        return Fraction(strength) - Fraction(at_zero) >= gain * (1 - Fraction(at_zero))
+        needed = gain * (1 - Fraction(at_zero))
+        if reverse is not None and Fraction(strength) - Fraction(reverse) < needed:
+            return False
+        return Fraction(strength) - Fraction(at_zero) >= needed
 
     def lag(self, first, second, start):
         fits = self.correlations(first, second, start)
         lag, strength = self.best_fit(fits)
+        reverse = max((fits[other] for other in fits if lag and other * lag < 0), default=None)
         return {
             "first": first,
             "second": second,
@@ -145,7 +149,8 @@ class Model:
             "correlation": strength,
             "leader": None if not lag else first if lag > 0 else second,
             "zero_lag_correlation": fits.get(0),
-            "clear": self.is_clear(lag, strength, fits.get(0)),
+            "clear": self.is_clear(lag, strength, fits.get(0), reverse),
+            "reverse_correlation": reverse,
         }
 
     def edges(self, start):
