@@ -1,0 +1,64 @@
+#!/usr/bin/env python3
+"""Lifelike weeks from neighbors a and b, with the default settings, the day's swing and noise."""
+import math
+import random
+
+from reference import Both
+from support.server import Server
+
+DAY, WEEK = 86_400, 7 * 86_400
+
+
+def post(both, zone, sensor, seconds, extra):
+    """`extra` gives the hundredths that the sensor reads above the day's swing at a time."""
+    def measure(second):
+        swing = 7000 + 1000 * math.sin(math.tau * second / DAY)
+        return round(random.gauss(swing + extra(second), 20))
+
+    for first in range(0, len(seconds), 720):
+        both.post(zone, sensor, [(second, measure(second)) for second in seconds[first:][:720]])
+
+
+def misting(delay):
+    """It's large beside the swing, so that noise decides between the true lag and its echo."""
+    return lambda second: 1800 * math.sin(math.tau * (second - delay) / 1_800)
+
+
+def count_sources(both, since):
+    zones = both.check_report(since, since + WEEK)["zones"]
+    return {zone["zone"]: zone["source_windows"] for zone in zones}
+
+
+def check_timer(both, since):
+    """Zone a is misted every 30 minutes, and b follows 5 minutes later."""
+    for zone, delay in ("a", 0), ("b", 300):
+        post(both, zone, "main", range(since, since + WEEK, 60), misting(delay))
+
+    assert count_sources(both, since) == {"a": 0, "b": 0}
+    both.retune(min_gain=0)
+    assert count_sources(both, since)["b"] > 0
+    both.retune(min_gain=0.3, max_lag_steps=14)
+    assert count_sources(both, since) == {"a": 56, "b": 0}
+    both.retune(max_lag_steps=30)
+
+
+def check_probes_in_turn(both, since):
+    """Each zone's probes read 2 points low, true and 2 points high, and there's no damp."""
+    for zone, turn in ("a", 0), ("b", 1):
+        for probe in range(3):
+            seconds = range(since + 60 * ((probe - turn) % 3), since + WEEK, 180)
+            post(both, zone, f"p{probe}", seconds, lambda _: 200 * (probe - 1))
+
+    assert count_sources(both, since) == {"a": 0, "b": 0}
+    both.retune(min_gain=0)
+    assert sum(count_sources(both, since).values()) == 56
+    both.retune(min_gain=0.3)
+
+
+random.seed(1)
+with Server() as server:
+    both = Both(server)
+    both.model.settings = server.json("GET", "/settings")
+    both.toggle("a", "b")
+    check_timer(both, 0)
+    check_probes_in_turn(both, WEEK)
