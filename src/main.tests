@@ -1159,6 +1159,82 @@ test "whatever fails, the answer is the one for the offset that was saved" {
   })
 }
 
+fn ignored_path(zone: Str, name: Str) -> Text { "/zones/{zone}/sensors/{name}/ignored" }
+fn put_ignored(zone: Str, name: Str) -> Reply { grower().put(ignored_path(zone, name), "") }
+fn ignore(zone: Str, name: Str) { expect put_ignored(zone, name).status() == 204 }
+
+fn bring_back(zone: Str, name: Str) {
+  expect grower().delete(ignored_path(zone, name)).status() == 204
+}
+
+fn listed_ignored() -> List<Text> {
+  items_of(grower().get("/ignored"), "sensors", ["zone", "sensor"])
+}
+
+// Zone a leads b by a minute, but another bay's probe, which leads both, has posted to b.
+fn set_up_stray() {
+  set_up_pair()
+  expect post_series("a", nine + 2, spell).status() == 200
+  expect post_series("b", nine + 3, [60, 60, 70, 66, 61, 60]).status() == 200
+  expect post_from("b", "stray", each_minute(nine + 1, [60, 60, 99, 85, 65, 60])).status() == 200
+}
+
+const with_stray = `-1 0.956473 0.315334 -0.174493 ["b"]`
+const without_stray = `1 0.999822 0.096368 -0.858263 ["a"]`
+
+test "a stray probe names the wrong source, until it's ignored" {
+  with_server(() => {
+    set_up_stray()
+    expect verdict() == with_stray
+    for (gain, clear) in [("0.936425", true), ("0.936426", false), ("0.3", true)] {
+      retune("\{\"min_gain\":{gain}}")
+      expect is_clear() == clear
+    }
+
+    ignore("a", "stray")
+    expect verdict() == with_stray
+
+    seen = last_revision()
+    ignore("b", "stray")
+    revision = window_at(nine).int_at("revision")
+    for _ in 0..2 {
+      expect changes_after(seen).json_at("all") == "true" and verdict() == without_stray
+      expect rows_of(export("a", "b", nine, nine + 10))[1]
+        .ends_with(",1,60,0.999822,0.096368,true,-0.858263")
+      expect zones_in(report(0, 10)) == ["a 1 0", "b 0 1"]
+      expect grower().get("/ignored").body
+        == `{"sensors":[{"zone":"a","sensor":"stray"},{"zone":"b","sensor":"stray"}]}`
+
+      ignore("b", "stray")
+      expect window_at(nine).int_at("revision") == revision
+      kill()
+      start([])
+    }
+  })
+}
+
+test "an ignored sensor's posts are saved, listed and announced, and count once it's back" {
+  with_server(() => {
+    set_up_stray()
+    ignore("a", "stray")
+    ignore("b", "stray")
+    seen = last_revision()
+    expect post_from("b", "stray", each_minute(nine + 7, [90])).int_at("changed") == 1
+    expect starts_in(changes_after(seen)) == ["2027-01-07T09:00:00.000Z"]
+    expect get_series("b", nine, nine + 10).int_at("readings.size") == 13
+    expect verdict() == without_stray
+
+    ignore("b", "main")
+    expect verdict() == "null null null null []"
+    expect pairs_in(report(0, 10)) == ["a b 0 0 1 null"]
+
+    bring_back("b", "main")
+    bring_back("b", "stray")
+    expect verdict() == `-1 0.956473 0.062984 -0.055240 ["b"]`
+    expect grower().delete(ignored_path("b", "stray")).status() == 404
+  })
+}
+
 // The minutes after nine that a page of readings has.
 fn minutes_in(page: Reply) -> List<Int> {
   items_of(page, "readings", ["at"])
