@@ -68,6 +68,7 @@ class Model:
         self.pairs = set()  # each in the order of its names
         self.readings = collections.defaultdict(dict)  # hundredths, by zone, and sensor and time
         self.offsets = collections.Counter()  # seconds, by zone and sensor
+        self.ignored = set()  # each as its zone and sensor
         self.ties = collections.Counter()  # how often each rule for ties has decided a lag
 
     def record(self, zone, sensor, batch):
@@ -97,7 +98,7 @@ class Model:
         steps, end = collections.defaultdict(list), start + self.window_seconds()
         for (sensor, sent), value in self.readings[zone].items():
             second = self.taken_at(zone, sensor, sent)
-            if start <= second < end:
+            if start <= second < end and (zone, sensor) not in self.ignored:
                 steps[(second - start) // self.settings["step_seconds"]].append(value)
         return {step: round(Fraction(sum(values), len(values))) for step, values in steps.items()}
 
