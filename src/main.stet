@@ -10,6 +10,7 @@ import server/saved_state_disk
 import ./access
 import ./clock_routes
 import ./events
+import ./ignored_routes
 import ./neighbors
 import ./readings
 import ./reports
@@ -19,6 +20,7 @@ import ./tuning_routes
 fn add_routes(edit router: http.Router<Text>) {
   clock_routes.add_routes(edit router)
   events.add_routes(edit router)
+  ignored_routes.add_routes(edit router)
   neighbors.add_routes(edit router)
   readings.add_routes(edit router)
   reports.add_routes(edit router)

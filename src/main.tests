@@ -1171,6 +1171,77 @@ fn listed_ignored() -> List<Text> {
   items_of(grower().get("/ignored"), "sensors", ["zone", "sensor"])
 }
 
+test "ignored sensors are listed by zone and then sensor, keep their offsets, and survive a crash" {
+  with_server(() => {
+    expect grower().get("/ignored").body == `{"sensors":[]}`
+    set_offset("a", "main", 120)
+    for (zone, name) in [("b", "main"), ("a-1", "main"), ("a", "spare"), ("a", "main")] {
+      ignore(zone, name)
+    }
+
+    bring_back("b", "main")
+    kill()
+    start([])
+    expect listed_ignored() == ["a main", "a spare", "a-1 main"]
+    expect listed_clocks() == ["a main 120"]
+    bring_back("a", "main")
+    expect listed_clocks() == ["a main 120"]
+  })
+}
+
+test "a dashboard is told when a sensor is ignored or brought back, and not of a repeat" {
+  with_server(() => {
+    dashboard = grower().stream("/events")
+    expect dashboard.next(2s).header("event") == "changed"
+
+    ignore("b", "main")
+    expect dashboard.next(2s).header("event") == "changed"
+    expect changes_after("0").json_at("all") == "true"
+    ignore("b", "main")
+    expect dashboard.read_for(5s).is_empty() and last_revision() == "1"
+
+    bring_back("b", "main")
+    expect dashboard.next(2s).header("event") == "changed"
+    expect changes_after("1").json_at("all") == "true"
+    expect grower().delete(ignored_path("b", "main")).status() == 404
+    expect dashboard.read_for(5s).is_empty() and last_revision() == "2"
+  })
+}
+
+test "only a grower can ignore a sensor, and only by a valid name" {
+  with_server(() => {
+    ignore("b", "main")
+    expect sensor().put(ignored_path("a", "main"), "").status() == 403
+    expect sensor().delete(ignored_path("b", "main")).status() == 403
+    expect sensor().get("/ignored").status() == 403
+    for path in [ignored_path("b", "Main"), ignored_path("B", "main")] {
+      expect grower().put(path, "").status() == 404 and grower().delete(path).status() == 404
+    }
+
+    expect listed_ignored() == ["b main"]
+  })
+}
+
+test "there can be 1,000 ignored sensors" {
+  set_time_limit(2m)
+  with_server(() => {
+    for i in 0..1_000 { ignore("z{i % 7}", "s{i}") }
+    seen = last_revision()
+    expect put_ignored("b", "main").status() == 409
+    ignore("z0", "s0")
+    expect last_revision() == seen and grower().get("/ignored").int_at("sensors.size") == 1_000
+
+    set_offset("b", "main", 120)
+    bring_back("z0", "s0")
+    ignore("b", "main")
+
+    // Of growers who ask for the last place at once, just one gets it.
+    bring_back("b", "main")
+    statuses = tasks.map_index(3, i => put_ignored("c", "s{i}").status())
+    expect statuses.sorted() == [204, 409, 409]
+  })
+}
+
 // Zone a leads b by a minute, but another bay's probe, which leads both, has posted to b.
 fn set_up_stray() {
   set_up_pair()
@@ -1320,6 +1391,7 @@ fn set_up_customer(name: Str) -> Customer {
   connect("{name}-a", "{name}-b")
   expect post_series("{name}-a", 0, [50, 60]).status() == 200
   set_offset("{name}-a", "main", 60)
+  ignore("{name}-a", "stray")
   expect get_series("{name}-a", 0, 2).status() == 200
   expect window_at(0).status() == 200
   expect export("{name}-a", "{name}-b", 0, 2).status() == 200

@@ -2,7 +2,7 @@
 //
 // Each window has a revision, which is how a kept answer is known to be out of date. Whatever could
 // change a window's answer gives it a revision that's higher than any before, in the same change.
-part proofs/arrivals, proofs/offsets, proofs/revisions
+part proofs/arrivals, proofs/ignored, proofs/offsets, proofs/revisions
 
 import server/saved_state { Tx }
 import server/store
@@ -24,13 +24,18 @@ pub type SensorKey = (Text, Text)
 // A sensor whose offset is 0 has no row.
 pub type SavedOffset = Offset where it != 0
 
+// A row that only says that its key's sensor is ignored.
+data Ignored {}
+
 pub type State {
   readings: store.Table<ReadingKey, Humidity, store.OnDisk> = store.Table(),
   neighbors: store.Table<(Text, Text), Border> = store.Table(),  // by `border_key`
   offsets: store.Table<SensorKey, SavedOffset> = store.Table(),
+  ignored: store.Table<SensorKey, Ignored> = store.Table(),
   pub readonly tuning: Tuning = Tuning {},
   pub readonly last_revision: Int = 0,
-  // The revision of the last change to the map, the settings or an offset. It's every window's.
+  // The revision of the last change to the map, the settings, an offset or which sensors are
+  // ignored. It's every window's.
   pub readonly setup_revision: Int = 0,
   // The revision of the last change to a window's readings, by the window's start.
   window_revisions: store.Table<Moment, Int, store.OnDisk, RevisionIndexes> = store.Table(),
@@ -146,6 +151,7 @@ spec fn State.only_adds_readings_to(self, before: State) -> Bool {
     and @setup_revision == before.setup_revision
     and identical(@neighbors, before.neighbors)
     and identical(@offsets, before.offsets)
+    and identical(@ignored, before.ignored)
     and @last_revision >= before.last_revision
     and (every start: Moment {
       @window_revisions.row(start) == before.window_revisions.row(start)
@@ -194,6 +200,10 @@ pub spec fn State.has_same_readings(self, other: State) -> Bool {
 
 pub spec fn State.has_same_offsets(self, other: State) -> Bool {
   identical(@offsets, other.offsets)
+}
+
+pub spec fn State.ignores_the_same(self, other: State) -> Bool {
+  identical(@ignored, other.ignored)
 }
 
 // A spec function can only rely on a call of code whose result is optional.
@@ -287,6 +297,33 @@ pub fn State.set_offset(edit self, zone: Name, sensor: Name, offset: Offset) {
   @revise_every_window()
 }
 
+pub spec fn State.ignores(self, zone: Text, sensor: Text) -> Bool {
+  @ignored.row((zone, sensor)) is not none
+}
+
+// Each sensor that's ignored, by zone and then sensor.
+pub fn State.all_ignored(self) -> List<SensorKey> { @ignored.all().keys() }
+
+pub fn State.ignore(edit self, zone: Name, sensor: Name) {
+  claim @has_set_ignored(zone, sensor, true, old self)
+  claim if (old self).ignores(zone, sensor) { identical(self, old self) }
+
+  if @ignored.has((zone, sensor)) { return }
+  @ignored.insert((zone, sensor), Ignored {})
+  @revise_every_window()
+}
+
+// Returns false if it wasn't ignored.
+pub fn State.bring_back(edit self, zone: Name, sensor: Name) -> Bool {
+  claim @has_set_ignored(zone, sensor, false, old self)
+  claim result == (old self).ignores(zone, sensor)
+
+  if not @ignored.has((zone, sensor)) { return false }
+  @ignored.remove((zone, sensor))
+  @revise_every_window()
+  true
+}
+
 pub State is saved_state.Stored {
   fn rules(before: State, after: State, edit tx: Tx) {
     // A new table won't compile until it's listed here. Give it a rule, or write `name: _`.
@@ -294,6 +331,7 @@ pub State is saved_state.Stored {
       readings,
       neighbors,
       offsets,
+      ignored,
       tuning,
       last_revision,
       setup_revision,
@@ -314,18 +352,23 @@ pub State is saved_state.Stored {
     proved require kept_windows
 
     has_same_offsets = offsets.all_changes(before.offsets, (_, _, _) => false)
+    ignores_the_same = ignored.all_changes(before.ignored, (_, _, _) => false)
     is_same_setup = tuning == before.tuning
       and neighbors.all_changes(before.neighbors, (_, _, _) => false)
       and has_same_offsets
+      and ignores_the_same
     setup_revised = before.last_revision < setup_revision <= last_revision
       or (is_same_setup and setup_revision == before.setup_revision)
-    kept_setup =
-      tx.keeps_rule("a new map, setting or offset gives every window a new revision", setup_revised)
+    kept_setup = tx.keeps_rule(
+      "a new map, setting, offset or ignored sensor gives every window a new revision",
+      setup_revised,
+    )
     proved require kept_setup
 
-    readings_left_alone =
-      has_same_offsets or readings.all_changes(before.readings, (_, _, _) => false)
-    kept_as_sent = tx.keeps_rule("a new offset changes no reading", readings_left_alone)
+    readings_left_alone = (has_same_offsets and ignores_the_same)
+      or readings.all_changes(before.readings, (_, _, _) => false)
+    kept_as_sent =
+      tx.keeps_rule("a new offset or ignored sensor changes no reading", readings_left_alone)
     proved require kept_as_sent
 
     only_new = window_revisions.all_changes(before.window_revisions, (_, _, saved) => {
@@ -361,6 +404,12 @@ pub State is saved_state.Stored {
       "there are at most 1,000 offsets",
       offsets.size() <= 1_000,
       message: "There can be at most 1,000 sensors whose offset isn't 0.",
+    )
+
+    tx.guard_rule(
+      "there are at most 1,000 ignored sensors",
+      ignored.size() <= 1_000,
+      message: "There can be at most 1,000 ignored sensors.",
     )
   }
 }

@@ -84,6 +84,23 @@ test "a new offset changes no reading" {
   })
 }
 
+test "ignoring a sensor or bringing it back gives every window a new revision" {
+  var state = State {}
+  state.ignore("a", "main")
+  expect is_allowed(state, after => after.ignore("a", "spare"))
+  expect not is_allowed(state, after => after.ignored.insert(("a", "spare"), Ignored {}))
+  expect is_allowed(state, after => { _ = after.bring_back("a", "main") })
+  expect not is_allowed(state, after => after.ignored.remove(("a", "main")))
+}
+
+test "ignoring a sensor changes no reading" {
+  expect is_allowed(with_one_reading(), state => state.ignore("a", "main"))
+  expect not is_allowed(with_one_reading(), state => {
+    state.ignore("a", "main")
+    _ = state.record("a", "main", [Reading { at, humidity: 60 }])
+  })
+}
+
 test "a revision is never used again" {
   state = with_one_reading()
   expect not is_allowed(state, after => after.last_revision = 0)

@@ -10,6 +10,7 @@ pub spec fn State.has_set_offset(
   before: State,
 ) -> Bool {
   @has_same_readings(before)
+    and @ignores_the_same(before)
     and @tuning == before.tuning
     and identical(@neighbors, before.neighbors)
     and (every key: SensorKey {

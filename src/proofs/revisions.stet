@@ -1,10 +1,12 @@
-// Why a window's revision stands for its readings, the map, the settings and the offsets.
+// Why a window's revision stands for its readings and the setup, which is the map, the settings,
+// the offsets and which sensors are ignored.
 part of state
 
 pub spec fn State.has_same_setup(self, other: State) -> Bool {
   @tuning == other.tuning
     and (every key: (Text, Text) { @neighbors.row(key) == other.neighbors.row(key) })
     and (every key: SensorKey { @offsets.row(key) == other.offsets.row(key) })
+    and (every key: SensorKey { @ignored.row(key) == other.ignored.row(key) })
 }
 
 // All that a window's revision covers is the same in both states.
