@@ -22,11 +22,14 @@ None.
 12. An offset changes nothing for a pair that doesn't have its zone.
 13. Following `next` to the end skips no reading in the range, even starting with another list's
     cursor.
+14. An ignored sensor affects no lag or source. Bringing it back gives the lags and sources that
+    there would be had it never been ignored.
 
 ## Other rules
 - One server is for one business, whose growers share all of its zones. Any sensor's token can post
   or correct any zone's readings.
-- Readings are kept for good, and nothing limits how many. A wrong one can't be deleted.
+- Readings are kept for good, and nothing limits how many. A wrong one can't be deleted, though
+  its sensor can be ignored.
 - A zone's or a sensor's name is 1 to 64 of a-z, 0-9, - and _. A zone needn't be created first, and a
   path with any other name gets 404. A batch that names no sensor is from `main`.
 - A reading's time may be anywhere in the years 1 to 9998, however late it is, or in the future. A
@@ -39,9 +42,12 @@ None.
 - An offset may be written as 120.0, but one with an exponent, such as 1e2, gets 400.
 - Each offset that isn't 0 counts toward the 1,000, even if its sensor has never posted, or its zone
   isn't on the map. Changing any of them gives every window a new revision.
+- An ignored sensor counts toward its own 1,000 in the same way. Its posts still give their windows
+  new revisions, by its offset, though no lag changes.
 - Windows follow one another from the start of 1970 in UTC, and ignore local time.
-- A zone's sample for a step is the mean of all of its sensors' readings in that step, rounded to
-  two places, with a half going to the even side. A step with none is left out, and not filled in.
+- A zone's sample for a step is the mean of its readings in that step, from all the sensors that
+  aren't ignored. It's rounded to two places, with a half going to the even side. A step with none
+  is left out, and not filled in.
 - A window's answer uses only its own readings, so a longer lag has fewer samples to line up.
 - A pair's lag and correlation are null if no lag has enough samples that vary in both zones.
 - The best correlation is the highest Pearson's, and not the largest in size, because a bay that
@@ -70,8 +76,8 @@ None.
 - A window that hasn't ended has an answer too, from its readings so far.
 - A request that's already running when a reading is accepted may get the answer from before it.
 - An event means that some window's answer may have changed. It's sent without working that out, and
-  several changes may share one. `/changes` says `all` after a change to the map, the settings or an
-  offset, and if `after` is missing or hasn't been reached.
+  several changes may share one. `/changes` says `all` after a change to the map, the settings, an
+  offset or which sensors are ignored, and if `after` is missing or hasn't been reached.
 - Dashboards have to be reloaded after a restore from a backup. Revisions go back with the data, so
   `/changes` can then leave out windows. The same goes for the upgrades that brought `min_gain` and
   `reverse_correlation`, which can take a likely source from a past window without changing its

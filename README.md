@@ -106,6 +106,16 @@ should post under a new name, and its old name should keep the offset.
 Sensors go on posting by their own clocks. A zone's list of readings selects, orders and shows them
 by `at` as it was sent, and a correction goes by that time too.
 
+## A stray probe
+A probe that posts to the wrong zone, or that has failed, can name the wrong bay. To leave it out:
+
+    grower /zones/bay-2/sensors/stray/ignored -X PUT
+    grower /ignored
+
+Its readings, past and future, then don't count in that zone's windows, exports and reports. Its
+posts are still saved, listed and announced, and it keeps its offset. `DELETE` on the same path
+brings all of its readings back.
+
 ## Routes
 A sensor's token can only use the first, and `GET /healthz` needs none. Times are in RFC 3339, and a
 range includes `from` but not `to`. An error is `{"error": code, "message": text}`.
@@ -116,6 +126,8 @@ range includes `from` but not `to`. An error is `{"error": code, "message": text
 | `GET /zones/:zone/readings?from&to` | Lists the series by time, `limit` readings a page (1,000, at most 5,000). Pass `next` back as `cursor`. With a cursor from another zone or range, it starts from its first page |
 | `PUT /zones/:zone/sensors/:sensor/clock` | Sets that sensor's `offset_seconds`, a whole number from -3,600 to 3,600, in that zone alone. It applies to past windows too. Every sensor starts at 0, and needn't have posted yet. There can be 1,000 that aren't 0, and one more gets 409 |
 | `GET /clocks` | Lists the offsets that aren't 0 as `clocks`, each with its `zone`, `sensor` and `offset_seconds`, by zone and then sensor |
+| `PUT`, `DELETE /zones/:zone/sensors/:sensor/ignored` | Ignores that sensor in that zone alone, or brings it back. It needn't have posted yet. There can be 1,000, and one more gets 409. `DELETE` gets 404 if it isn't ignored |
+| `GET /ignored` | Lists the ignored `sensors`, each with its `zone` and `sensor`, by zone and then sensor |
 | `PUT`, `DELETE /neighbors/:first/:second` | Makes two zones neighbors, or ends that. There can be 1,000 pairs |
 | `GET /neighbors` | Lists the pairs |
 | `GET /windows/:time` | The lags and likely sources of the window that has this time |

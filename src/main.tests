@@ -1306,6 +1306,38 @@ test "an ignored sensor's posts are saved, listed and announced, and count once 
   })
 }
 
+test "a sensor may be ignored before it posts, or as it does, while its window is being read" {
+  with_server(() => {
+    set_up_stray()
+    simulate(only: [], () => {
+      _ = tasks.map_index(4, i => {
+        if i == 0 { ignore("b", "stray") }
+        if i == 1 {
+          expect post_from("b", "stray", each_minute(nine + 7, [90])).status() == 200
+        }
+
+        lag = lag_at_nine()
+        expect lag == 1 or (i > 0 and lag == -1)
+      })
+    })
+
+    ignore("a", "new")
+    expect post_from("a", "new", each_minute(nine, spell_0)).status() == 200
+    expect verdict() == without_stray
+  })
+}
+
+test "whatever fails, the answer is the one for the sensors that were saved as ignored" {
+  with_server(() => {
+    set_up_stray()
+    expect verdict() == with_stray
+    reply = simulate(() => put_ignored("b", "stray"))
+    is_saved = listed_ignored() == ["b stray"]
+    expect is_saved or reply.end is not :status(204)
+    expect verdict() == if is_saved { without_stray } else { with_stray }
+  })
+}
+
 // The minutes after nine that a page of readings has.
 fn minutes_in(page: Reply) -> List<Int> {
   items_of(page, "readings", ["at"])

@@ -11,7 +11,7 @@ data Slot { state: State, zone: Text, start: Moment, step: Int }
 
 spec fn Slot.has(self, key: ReadingKey) -> Bool {
   at = corrected(key.1, @state.offset(@zone, key.2))
-  @state.tuning.grid().is_in_step(@start, @step, at)
+  not @state.ignores(@zone, key.2) and @state.tuning.grid().is_in_step(@start, @step, at)
 }
 
 spec fn Slot.sum(self, readings: Readings) -> Int {
@@ -43,7 +43,8 @@ fn spans_for(state: State, zone: Str, window: Window) -> List<Window>? {
   spans_sent(window, offsets_in_use(state.offsets_in(zone)))
 }
 
-// The mean of a zone's saved readings in each step of a window, by their corrected times.
+// The mean of a zone's saved readings in each step of a window, by their corrected times, without
+// those of its ignored sensors.
 pub spec fn samples_of(state: State, zone: Text, window: Window) -> Samples? {
   spans = try spans_for(state, zone, window)
   if any span in spans { state.readings_in(zone, span) is none } { return none }
@@ -57,6 +58,7 @@ pub fn samples_in(state: State, zone: Str, window: Window) -> Samples {
 
   var sampler = Sampler(state.tuning.grid(), window)
   offsets = state.offsets_in(zone)
+  ignored = state.ignored_in(zone)
   spans = spans_sent(window, offsets_in_use(offsets))
   for done, span in spans {
     invariant sampler.grid == state.tuning.grid() and sampler.start == window.start
@@ -68,7 +70,7 @@ pub fn samples_in(state: State, zone: Str, window: Window) -> Samples {
         and total.count == totals.count
     }
 
-    add_span(edit sampler, state, zone, offsets, span)
+    add_span(edit sampler, state, zone, offsets, ignored, span)
   }
 
   sampler.samples()
@@ -80,10 +82,14 @@ fn add_span(
   state: State,
   zone: Str,
   offsets: Map<Text, Offset>,
+  ignored: Set<Text>,
   span: Window,
 ) {
   proved require sampler.grid == state.tuning.grid()
-  proved require every sensor: Text { (offsets.get(sensor) else 0) == state.offset(zone, sensor) }
+  proved require every sensor: Text { ignored.has(sensor) == state.ignores(zone, sensor) }
+  proved require every sensor: Text {
+    ignored.has(sensor) or (offsets.get(sensor) else 0) == state.offset(zone, sensor)
+  }
 
   claim sampler.grid == old sampler.grid and sampler.start == old sampler.start
   claim state.readings_in(zone, span) is some(found) and every step, total in sampler.steps {
@@ -108,7 +114,10 @@ fn add_span(
 
     prove left.get(row.key()) == row.value()
     (_, sent, sensor) = row.key()
-    sampler.add(corrected(sent, offsets.get(sensor) else 0), row.value())
+    if not ignored.has(sensor) {
+      sampler.add(corrected(sent, offsets.get(sensor) else 0), row.value())
+    }
+
     spec left = left.without(row.key())
   }
 

@@ -281,11 +281,15 @@ pub spec fn State.taken_at(self, key: ReadingKey) -> Moment {
 
 fn State.offset_of(self, zone: Str, sensor: Str) -> Offset { @offsets.get((zone, sensor)) else 0 }
 
-// A zone's offsets that aren't 0, by sensor.
+// A zone's offsets that aren't 0, by sensor. An ignored sensor's is left out, since no window has
+// to look for its readings.
 pub fn State.offsets_in(self, zone: Str) -> Map<Text, Offset> {
-  claim every sensor: Text { result.get(sensor) == @offsets.row((zone, sensor)) }
+  claim every sensor: Text {
+    result.get(sensor) == if @ignores(zone, sensor) { none } else { @offsets.row((zone, sensor)) }
+  }
 
-  Map.of(@offsets.all().under(zone).to_list(), ((key, offset)) => (key.1, offset))
+  rows = @offsets.all().under(zone).to_list().filter(((key, _)) => not @ignored.has(key))
+  Map.of(rows, ((key, offset)) => (key.1, offset))
 }
 
 pub fn State.set_offset(edit self, zone: Name, sensor: Name, offset: Offset) {
@@ -303,6 +307,13 @@ pub spec fn State.ignores(self, zone: Text, sensor: Text) -> Bool {
 
 // Each sensor that's ignored, by zone and then sensor.
 pub fn State.all_ignored(self) -> List<SensorKey> { @ignored.all().keys() }
+
+// The names of a zone's ignored sensors.
+pub fn State.ignored_in(self, zone: Str) -> Set<Text> {
+  claim every sensor: Text { result.has(sensor) == @ignores(zone, sensor) }
+
+  Set.of(@ignored.all().under(zone).keys().map(key => key.1))
+}
 
 pub fn State.ignore(edit self, zone: Name, sensor: Name) {
   claim @has_set_ignored(zone, sensor, true, old self)
