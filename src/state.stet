@@ -288,8 +288,11 @@ pub fn State.offsets_in(self, zone: Str) -> Map<Text, Offset> {
     result.get(sensor) == if @ignores(zone, sensor) { none } else { @offsets.row((zone, sensor)) }
   }
 
-  rows = @offsets.all().under(zone).to_list().filter(((key, _)) => not @ignored.has(key))
-  Map.of(rows, ((key, offset)) => (key.1, offset))
+  rows = @offsets.all().under(zone).to_list()
+  var offsets: Map<Text, Offset> = Map.of(rows, ((key, offset)) => (key.1, offset))
+  prove every sensor: Text { offsets.get(sensor) == @offsets.row((zone, sensor)) }
+  offsets.retain((sensor, _) => not @ignored.has((zone, sensor)))
+  offsets
 }
 
 pub fn State.set_offset(edit self, zone: Name, sensor: Name, offset: Offset) {

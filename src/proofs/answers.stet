@@ -1,7 +1,7 @@
 // Why a kept answer is never out of date.
 part of answers
 
-// A window's answer depends only on its own readings, the map, the settings and the offsets.
+// A window's answer depends only on its own readings and the setup.
 pub proof fn same_inputs_give_same_answer(
   one: State,
   other: State,
@@ -50,7 +50,7 @@ pub proof fn same_key_means_same_answer(
 
 // Changing `min_gain` leaves the links alone, so `more_gain_adds_no_source` applies to it.
 pub proof fn gain_changes_no_link(one: State, other: State, window: Window, pair: Pair) {
-  require one.has_same_readings(other), one.has_same_offsets(other)
+  require one.has_same_readings(other), one.has_same_offsets(other), one.ignores_the_same(other)
   require one.tuning == Tuning { ..other.tuning, min_gain: one.tuning.min_gain }
 
   claim if link_for(one, window, pair) is some(ones)
@@ -103,6 +103,25 @@ pub proof fn an_offset_changes_no_other_pair(
 
   same_inputs_give_same_samples(before, after, pair.first, window)
   same_inputs_give_same_samples(before, after, pair.second, window)
+}
+
+// Nothing that an ignored sensor posts, and no offset that it has, changes a pair's lag or
+// correlations. A window's likely sources come from just those and the settings.
+pub proof fn an_ignored_sensor_changes_no_link(
+  one: State,
+  other: State,
+  window: Window,
+  pair: Pair,
+) {
+  require one.differs_only_in_ignored_sensors(other)
+
+  claim if link_for(one, window, pair) is some(ones)
+      and link_for(other, window, pair) is some(others) {
+    ones == others
+  }
+
+  same_inputs_give_same_samples(one, other, pair.first, window)
+  same_inputs_give_same_samples(one, other, pair.second, window)
 }
 
 // The cache keeps keys and answers as JSON, which loses nothing of either.

@@ -78,14 +78,23 @@ pub proof fn same_setup_has_same_pairs(one: State, other: State) {
 // All that a zone's samples come from is the same in both states, for the window from `start`.
 pub spec fn State.agrees_on_zone(self, other: State, zone: Text, start: Moment) -> Bool {
   @tuning.grid() == other.tuning.grid()
-    and (every sensor: Text { @offset(zone, sensor) == other.offset(zone, sensor) })
+    and @agrees_on_sensors(other, zone)
     and (every key: ReadingKey {
       if key.0 == zone and @counts_in(start, key) { @readings.row(key) == other.readings.row(key) }
     })
 }
 
+// Whether the same sensors count in this zone, and they have the same offsets.
+pub spec fn State.agrees_on_sensors(self, other: State, zone: Text) -> Bool {
+  every sensor: Text {
+    @ignores(zone, sensor) == other.ignores(zone, sensor)
+      and (@ignores(zone, sensor) or @offset(zone, sensor) == other.offset(zone, sensor))
+  }
+}
+
 pub spec fn State.counts_in(self, start: Moment, key: ReadingKey) -> Bool {
-  0 <= @taken_at(key).micros() - start.micros() < @tuning.grid().window_micros()
+  not @ignores(key.0, key.2)
+    and 0 <= @taken_at(key).micros() - start.micros() < @tuning.grid().window_micros()
 }
 
 pub proof fn same_inputs_have_same_readings(

@@ -1,4 +1,5 @@
-// Why a window's samples depend on nothing but the zone's offsets and its readings in the window.
+// Why a window's samples depend on nothing but which of the zone's sensors count, their offsets,
+// and their readings in the window.
 part of sampling
 
 pub proof fn same_inputs_give_same_samples(one: State, other: State, zone: Text, window: Window) {
@@ -23,7 +24,7 @@ pub proof fn same_inputs_give_same_samples(one: State, other: State, zone: Text,
 }
 
 proof fn same_offsets_give_same_spans(one: State, other: State, zone: Text, window: Window) {
-  require every sensor: Text { one.offset(zone, sensor) == other.offset(zone, sensor) }
+  require one.agrees_on_sensors(other, zone)
 
   claim if spans_for(one, zone, window) is some(ones)
       and spans_for(other, zone, window) is some(others) {
@@ -100,6 +101,7 @@ pub proof fn a_reading_is_in_one_span(
 ) {
   spec window = state.tuning.grid().window_of(at)
 
+  require not state.ignores(zone, sensor)
   require window.start.micros()
     <= sent.micros() + state.offset(zone, sensor) * 1_000_000
     < window.end.micros()
