@@ -4,12 +4,24 @@ import csv
 import random
 
 from largest import noise
+from support.model import Model, cell
 from support.server import Server, timestamp
+
+
+def is_clear(settings, damp):
+    """For one window. So few samples of noise can fit almost as well the other way, by chance."""
+    model = Model()
+    model.settings = settings
+    for zone, values in ("off", damp[1:]), ("right", damp[:-1]):
+        batch = [(2 * step, round(100 * value)) for step, value in enumerate(values)]
+        model.record(zone, "main", batch)
+    return model.lag("off", "right", 0)["clear"]
+
 
 random.seed(1)
 with Server() as server:
     settings = {"step_seconds": 2, "window_steps": 10, "max_lag_steps": 2, "min_overlap_steps": 4}
-    server.json("PATCH", "/settings", settings)
+    settings = server.json("PATCH", "/settings", settings)
     offsets = [-3_600 + 7 * i for i in range(999)] + [3_600]
     for i, offset in enumerate(offsets):
         server.call("PUT", f"/zones/off/sensors/{i:064}/clock", {"offset_seconds": offset})
@@ -29,4 +41,6 @@ with Server() as server:
     sheet = server.call("GET", f"/neighbors/off/right/lags.csv?{period}")
     rows = list(csv.reader(sheet.decode().splitlines()))[1:]
     assert [row[5:8] for row in rows] == [["1", "2", "1.000000"]] * 3_000
-    assert server.json("GET", f"/sources?{period}")["pairs"][0]["first_led"] == 3_000
+    clear = [is_clear(settings, damp[step:step + 11]) for step in range(0, 30_000, 10)]
+    assert [row[9] for row in rows] == list(map(cell, clear))
+    assert server.json("GET", f"/sources?{period}")["pairs"][0]["first_led"] == sum(clear)
