@@ -30,8 +30,8 @@ None.
   or correct any zone's readings.
 - Readings are kept for good, and nothing limits how many. A wrong one can't be deleted, though
   its sensor can be ignored.
-- A zone's or a sensor's name is 1 to 64 of a-z, 0-9, - and _. A zone needn't be created first, and a
-  path with any other name gets 404. A batch that names no sensor is from `main`.
+- A zone's or a sensor's name is 1 to 64 of a-z, 0-9, - and _. A zone needn't be created first, and
+  a path with any other name gets 404. A batch that names no sensor is from `main`.
 - A reading's time may be anywhere in the years 1 to 9998, however late it is, or in the future. A
   time that's asked about may be up to 60 days outside those years, as a window's start or end can.
 - Humidity is rounded to two places. A reading with the same zone, sensor and time replaces the last
@@ -42,8 +42,8 @@ None.
 - An offset may be written as 120.0, but one with an exponent, such as 1e2, gets 400.
 - Each offset that isn't 0 counts toward the 1,000, even if its sensor has never posted, or its zone
   isn't on the map. Changing any of them gives every window a new revision.
-- An ignored sensor counts toward its own 1,000 in the same way. Its posts still give their windows
-  new revisions, by its offset, though no lag changes.
+- Each ignored sensor counts toward a separate 1,000, even if it has never posted. Its posts still
+  give their windows new revisions, by its offset, though no lag changes.
 - Windows follow one another from the start of 1970 in UTC, and ignore local time.
 - A zone's sample for a step is the mean of its readings in that step, from all the sensors that
   aren't ignored. It's rounded to two places, with a half going to the even side. A step with none
@@ -56,11 +56,13 @@ None.
   wins. If it's the same lag in both directions, the correlation is reported with no lag.
 - In rules 6 and 9, only a correlation of at least `min_correlation` is strong, or counts as
   leading. A weaker pair still shows its lag and its `leader`.
-- A pair is `clear` if it has a leader, is strong, and its `correlation` beats `zero_lag_correlation`
-  and any `reverse_correlation` by at least `min_gain * (1 - zero_lag_correlation)`, with nothing
-  rounded. With no correlation at lag 0, that last test only passes if `min_gain` is 0.
+- A pair is `clear` if it has a leader, is strong, and its `correlation` beats
+  `zero_lag_correlation` and any `reverse_correlation` by at least
+  `min_gain * (1 - zero_lag_correlation)`, with nothing rounded. With no correlation at lag 0, that
+  last test only passes if `min_gain` is 0.
 - A strong pair that isn't clear still counts against a zone that doesn't lead it. So two neighbors
-  that turn damp in the same step keep each other from being likely sources.
+  that turn damp in the same step keep each other from being likely sources. A lead that a cycle
+  makes unclear still counts in that way, in whichever direction fit best.
 - A report's consistent source is a likely source in at least 3 windows, and in at least three times
   as many as it's clearly led in. A window counts once, however many neighbors lead the zone in it.
 - A typical lag is the median of the clear lags in the direction that led more often, or the nearer

@@ -77,7 +77,7 @@ names the wrong bay,** as that same limit would if bay 2 really followed 25 minu
 
 **Choose a step that has a reading from every probe in a zone.** Probes that differ a little and
 post in turn make a cycle of their own, which can hide real damp. If three take turns, one a minute,
-set `step_seconds` to 180.
+set `step_seconds` to 180. Windows and lags are counted in steps, so they grow with it.
 
 ## Reading a report
 | Field | Meaning |
@@ -156,8 +156,8 @@ of its windows. With 1,000 in one zone and the shortest windows, an export of 3,
 Data from before `min_gain` opens with it at 0.3. Reload any open dashboards after that upgrade, and
 keep a copy of the data if you may go back, since the earlier build refuses data with the setting.
 Data from before offsets opens with none. Keep a copy then too, as earlier builds refuse newer data.
-Reload dashboards after the upgrade that brought `reverse_correlation` too, since it applies to past
-windows.
+The same goes for data from before sensors could be ignored. That upgrade also brought
+`reverse_correlation`, which applies to past windows, so reload dashboards after it.
 
 ## What's proved, and what's only tested
 The numbers are those of the rules in NOTES.md. A proof covers every input, for the requests that
@@ -172,20 +172,24 @@ Proved:
 - **Lags (2).** In a window's answer and in an export, a lag is within `max_lag_steps`. No lag
   within that limit correlates better, to six places. A lag only counts if at least
   `min_overlap_steps` samples line up, and they vary in both zones. Of lags that tie, the nearest to
-  zero wins, and none is given if it fits as well the other way around.
+  zero wins, and none is given if it fits as well the other way around. `reverse_correlation` is the
+  highest at the lags that count in the opposite direction, and is null exactly if there's no leader
+  or no such lag.
 - **Signs (3).** A positive lag compares the first zone's samples with the second zone's later on,
   and names the first as the leader. A negative one names the second, and otherwise there's no
   leader. `lag_seconds` is the same lag.
 - **Correlations (4).** A correlation is Pearson's, cut to six places, and is between -1 and 1 with
   no clamping. It's of the two zones' samples. A sample is the rounded mean of the readings that
-  were found for that zone and step, each counted at its `at` plus its sensor's offset.
+  were found for that zone and step, each counted at its `at` plus its sensor's offset, without
+  those of ignored sensors.
 - **Late readings (5).** Once a reading is accepted, no later request gets an out-of-date answer for
-  its window. The same goes for a change to the map, the settings or an offset. A window's answer
-  depends only on those three and its own readings. Its `revision` is new whenever one of them
-  changes, and otherwise stays the same.
-- **Sources (6).** A pair is clear exactly by the rule under "Clear leads". A zone is a likely
-  source exactly if it has a clear lead, and leads every neighbor that it correlates with by at
-  least `min_correlation`.
+  its window. The same goes for a change to the map, the settings, an offset or which sensors are
+  ignored. A window's answer depends only on those four and its own readings. Its `revision` is new
+  whenever one of them changes, and otherwise stays the same.
+- **Sources (6).** A pair is clear exactly by the rules under "Clear leads". So if it has a
+  correlation at lag 0, a clear lead beats every lag that counts the other way by the same margin.
+  A zone is a likely source exactly if it has a clear lead, and leads every neighbor that it
+  correlates with by at least `min_correlation`.
 - **Readings (7).** A batch is only given a receipt once it's been recorded under the zone, sensor
   and times that were sent. It changes no other reading, and no route can remove one. Unless one
   corrects another, the same readings give the same lags and sources, in any order and any batches,
@@ -201,14 +205,19 @@ Proved:
   setting, pair or other offset changes. Setting one and then setting it back to 0 leaves the same
   lags and sources as never setting it, whatever was posted in between. An offset changes no lag or
   correlation of a pair that doesn't have its zone. Whatever the offsets, a window looks for each of
-  its readings exactly once.
+  its readings exactly once, unless their sensor is ignored.
+- **Ignored sensors (14).** If a request to ignore a sensor or bring it back succeeds, that's done,
+  and no reading, setting, pair, offset or other sensor changes. Nothing that an ignored sensor has
+  posted, and no offset that it has, changes a lag, a correlation or a source. Ignoring one and then
+  bringing it back leaves the same lags and sources as never ignoring it, whatever was posted in
+  between.
 - **The map and the settings.** If a request to add or remove a pair succeeds, that's done,
   whichever zone it names first, and no other pair changes. If a patch of the settings succeeds, the
   saved settings are the earlier ones with that patch applied.
 
 A request that's sent again within a day with the same `Idempotency-Key` header gets its first
 reply, and isn't carried out again. So it succeeds even if a later request has undone it. A token
-can use any number of keys. test/many_keys.py tries 115,200 in a day.
+can use any number of keys.
 
 The rules above rest on these, which are only tested:
 - **The store.** It's trusted to keep a change once it has replied, and to show it to every later
@@ -217,8 +226,8 @@ The rules above rest on these, which are only tested:
   the times that a window looks at, and no others. So it isn't proved that a sample has each of its
   readings, just once. That's tested at each edge, and on a year of readings after a crash.
 - **The cache.** Windows and reports use kept answers, and the cache is trusted to give back the one
-  that was kept for that window and revision. Tests race it with late readings, settings and
-  offsets. Exports don't use it.
+  that was kept for that window and revision. Tests race it with late readings, settings, offsets
+  and ignored sensors. Exports don't use it.
 - **What comes in and goes out.** That's reading a request, applying a patch, rounding humidities to
   two places, and writing the JSON and the CSV's cells.
 
@@ -226,15 +235,18 @@ Also only tested:
 - That swapping two zones only changes the lag's sign.
 - That dashboards hear of each change, by `/events` and `/changes`.
 - That an answer is kept, and isn't worked out again, while its revision stays the same.
-- The lists of readings and of clocks, and the counts in a receipt.
+- The lists of readings, of clocks and of ignored sensors, and the counts in a receipt.
 - That following `next` skips no reading, whichever list's cursor it starts with (13).
+- That misting on a timer, and probes that take turns, name no source.
+- That a token can use any number of idempotency keys. test/many_keys.py tries 115,200 in a day.
 - Who may use each route.
 - That data from an earlier build opens.
 
 test/reference.py compares the built server's receipts, answers, exports, reports and lists of
 changed windows with a plain version in Python, exactly, with many ties, and as the map, the
-settings and the offsets change. slow/largest_reports.py runs the largest reports, and isn't part of
-the gate.
+settings and the offsets change. test/ignored.py does so as sensors are ignored and brought back,
+and test/trial_weeks.py for lifelike weeks of readings that repeat. slow/largest_reports.py runs the
+largest reports, and isn't part of the gate.
 
-Checked at run time: the ranges of inputs, the limits on pairs and offsets, and that a pair is two
-different zones in the order of their names.
+Checked at run time: the ranges of inputs, the limits on pairs, offsets and ignored sensors, and
+that a pair is two different zones in the order of their names.
