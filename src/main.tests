@@ -23,9 +23,9 @@ fn client(name: Str) -> TestClient {
 fn grower() -> TestClient { client("ann") }
 fn sensor() -> TestClient { client("probe") }
 
-// The time that's this many minutes into 2027.
+// Every scene counts its times in minutes after 09:00 on 2027-01-07.
 fn minute(count: Int) -> Moment {
-  (time.parse("2027-01-01T00:00:00Z") else panic("that's a time")) + 1m * count
+  (time.parse("2027-01-07T09:00:00Z") else panic("that's a time")) + 1m * count
 }
 
 data Sent is Json { at: Moment, humidity: Int }
@@ -62,11 +62,11 @@ test "a post that's repeated with its key gets its first reply for a day" {
 
 test "a batch with a bad reading is refused whole" {
   with_server(() => {
-    good = `{"at":"2027-01-01T00:00:00Z","humidity":50}`
+    good = `{"at":"2027-01-07T09:00:00Z","humidity":50}`
     for bad in [
-      `{"at":"2027-01-01T00:01:00Z","humidity":100.01}`,
-      `{"at":"2027-01-01T00:01:00Z","humidity":-1}`,
-      `{"at":"2027-01-01T00:01:00Z"}`,
+      `{"at":"2027-01-07T09:01:00Z","humidity":100.01}`,
+      `{"at":"2027-01-07T09:01:00Z","humidity":-1}`,
+      `{"at":"2027-01-07T09:01:00Z"}`,
       `{"at":"yesterday","humidity":50}`,
       `{"at":"0000-12-31T23:59:59Z","humidity":50}`,
       `{"at":"9999-01-01T00:00:00Z","humidity":50}`,
@@ -114,7 +114,7 @@ test "a series is listed in the order of its times, a page at a time" {
 
     first = get_series("a", 1, 4, "&limit=2")
     expect first.json_at("readings.0")
-      == `{"at":"2027-01-01T00:01:00.000Z","sensor":"main","humidity":51.00}`
+      == `{"at":"2027-01-07T09:01:00.000Z","sensor":"main","humidity":51.00}`
     expect first.json_at("readings.1.humidity") == "52.00"
 
     second = get_series("a", 1, 4, "&limit=2&cursor={first.text_at("next")}")
@@ -221,8 +221,8 @@ test "damp that spreads from the middle bay is traced to it" {
     for (zone, peak) in [("a", 6), ("b", 4), ("c", 5)] { _ = post_series(zone, 12, spell_at(peak)) }
 
     answer = window_at(each(12, 23))
-    expect answer.text_at("start") == "2027-01-01T00:12:00.000Z"
-    expect answer.text_at("end") == "2027-01-01T00:24:00.000Z"
+    expect answer.text_at("start") == "2027-01-07T09:12:00.000Z"
+    expect answer.text_at("end") == "2027-01-07T09:24:00.000Z"
     expect answer.json_at("pairs.0")
       == `{"first":"a","second":"b","lag_steps":-2,"lag_seconds":-120,"correlation":1.000000,"leader":"b","zero_lag_correlation":0.204081,"clear":true,"reverse_correlation":-0.307692}`
     expect answer.json_at("pairs.1")
@@ -381,7 +381,7 @@ test "a reading that came while windows had another length isn't missed when the
     set_up_leader()
     expect first_lag() == 2
     retune(`{"window_steps":7}`)
-    _ = post_series("b", 7, [0, 100, 0, 100, 0])  // These are now in the window at minute 7.
+    _ = post_series("b", 7, [0, 100, 0, 100, 0])  // These are now in the window at minute 6.
     use_short_windows()
     expect window_at(0).json_at("pairs.0.correlation") != "1.000000"
   })
@@ -556,12 +556,12 @@ test "a pair's lags are exported with a row for each window, in the order that t
     expect sheet.body.starts_with("\u{feff}")  // Excel needs this mark.
     expect rows_of(sheet) == [
       "first,second,leader,start,end,lag_steps,lag_seconds,correlation,zero_lag_correlation,clear,reverse_correlation",
-      "a,b,a,2027-01-01T00:00:00.000Z,2027-01-01T00:12:00.000Z,2,120,1.000000,0.204081,true,-0.307692",
-      "a,b,,2027-01-01T00:12:00.000Z,2027-01-01T00:24:00.000Z,,,,,false,",
+      "a,b,a,2027-01-07T09:00:00.000Z,2027-01-07T09:12:00.000Z,2,120,1.000000,0.204081,true,-0.307692",
+      "a,b,,2027-01-07T09:12:00.000Z,2027-01-07T09:24:00.000Z,,,,,false,",
     ]
 
     expect rows_of(export("b", "a", 0, 12))[1]
-      == "b,a,a,2027-01-01T00:00:00.000Z,2027-01-01T00:12:00.000Z,-2,-120,1.000000,0.204081,true,-0.307692"
+      == "b,a,a,2027-01-07T09:00:00.000Z,2027-01-07T09:12:00.000Z,-2,-120,1.000000,0.204081,true,-0.307692"
 
     _ = post_series("b", 0, spell_at(3))
     expect rows_of(export("a", "b", 0, 12))[1].ends_with(",-1,-60,1.000000,0.730612,true,0.166666")
@@ -586,8 +586,6 @@ const spell_2: List<Int> = [60, 60, 60, 60, 85, 75, 62, 60, 60, 60]
 const swing: List<Int> = [60, 62, 64, 66, 68, 70, 72, 74, 76, 79]
 const noisy_swing: List<Int> = [61, 62, 64, 67, 69, 70, 73, 74, 77, 78]
 
-const nine = (6 * 24 + 9) * 60  // 09:00 on 2027-01-07
-
 // Makes windows of ten minutes, in which a and b are neighbors.
 fn set_up_pair() {
   retune(`{"window_steps":10,"max_lag_steps":2,"min_overlap_steps":4}`)
@@ -601,25 +599,25 @@ fn post_pair(first_minute: Int, a: [Int], b: [Int]) {
 
 // A pair's lag, leader, two correlations and whether it's clear, in the window at nine.
 fn lead_of(pair: Int) -> Text {
-  answer = window_at(nine)
+  answer = window_at(0)
   fields = ["lag_steps", "leader", "correlation", "zero_lag_correlation", "clear"]
   fields.map(field => answer.json_at("pairs.{pair}.{field}")).join(" ")
 }
 
-fn sources_at_nine() -> Text { window_at(nine).json_at("likely_sources") }
+fn sources_at_nine() -> Text { window_at(0).json_at("likely_sources") }
 
 test "a damp spell is a clear lead, and names its source unless a neighbor keeps step" {
   with_server(() => {
     set_up_pair()
-    post_pair(nine, spell_0, spell_1)
+    post_pair(0, spell_0, spell_1)
     expect lead_of(0) == `1 "a" 1.000000 0.337367 true` and sources_at_nine() == `["a"]`
     retune(`{"min_gain":1}`)
     expect lead_of(0) == `1 "a" 1.000000 0.337367 true` and sources_at_nine() == `["a"]`
-    expect rows_of(export("b", "a", nine, nine + 10))[1]
+    expect rows_of(export("b", "a", 0, 10))[1]
       == "b,a,a,2027-01-07T09:00:00.000Z,2027-01-07T09:10:00.000Z,-1,-60,1.000000,0.337367,true,-0.221884"
 
     connect("a", "c")
-    _ = post_series("c", nine, spell_0)
+    _ = post_series("c", 0, spell_0)
     expect lead_of(0) == `1 "a" 1.000000 0.337367 true`
     expect lead_of(1) == `0 null 1.000000 1.000000 false` and sources_at_nine() == "[]"
   })
@@ -628,11 +626,11 @@ test "a damp spell is a clear lead, and names its source unless a neighbor keeps
 test "the day's swing isn't a clear lead, unless min_gain is low enough" {
   with_server(() => {
     set_up_pair()
-    post_pair(nine, swing, noisy_swing)
+    post_pair(0, swing, noisy_swing)
     expect grower().get("/settings").json_at("min_gain") == "0.300000"
     expect lead_of(0) == `-1 "b" 0.995806 0.994032 false` and sources_at_nine() == "[]"
 
-    seen = window_at(nine).json_at("revision")
+    seen = window_at(0).json_at("revision")
     retune(`{"min_gain":0.04943}`)
     expect lead_of(0) == `-1 "b" 0.995806 0.994032 true` and sources_at_nine() == `["b"]`
     expect changes_after(seen).json_at("all") == "true"
@@ -648,8 +646,8 @@ test "README.md's example names bay-1" {
   with_server(() => {
     retune(`{"window_steps":10,"max_lag_steps":2,"min_overlap_steps":4}`)
     connect("bay-1", "bay-2")
-    _ = post_series("bay-1", nine, [60, 85, 75, 62, 60])
-    _ = post_series("bay-2", nine + 1, [58, 80, 73, 61])
+    _ = post_series("bay-1", 0, [60, 85, 75, 62, 60])
+    _ = post_series("bay-2", 1, [58, 80, 73, 61])
     expect verdict() == `1 0.996135 -0.165562 null ["bay-1"]`
   })
 }
@@ -657,8 +655,8 @@ test "README.md's example names bay-1" {
 test "a lead that can't be compared with lag 0 is only clear with min_gain 0" {
   with_server(() => {
     set_up_pair()
-    _ = post_series("a", nine, [60, 85, 75, 62])
-    _ = post_series("b", nine + 1, [58, 80, 73, 61])
+    _ = post_series("a", 0, [60, 85, 75, 62])
+    _ = post_series("b", 1, [58, 80, 73, 61])
     expect lead_of(0) == `1 "a" 0.996135 null false` and sources_at_nine() == "[]"
     retune(`{"min_gain":0}`)
     expect lead_of(0) == `1 "a" 0.996135 null true` and sources_at_nine() == `["a"]`
@@ -667,25 +665,24 @@ test "a lead that can't be compared with lag 0 is only clear with min_gain 0" {
 
 // The first pair's lag and three correlations, and then the likely sources, in the window at nine.
 fn verdict() -> Text {
-  answer = window_at(nine)
+  answer = window_at(0)
   fields = ["lag_steps", "correlation", "zero_lag_correlation", "reverse_correlation"]
   fit = fields.map(field => answer.json_at("pairs.0.{field}")).join(" ")
   "{fit} {answer.json_at("likely_sources")}"
 }
 
-fn is_clear() -> Bool { window_at(nine).json_at("pairs.0.clear") == "true" }
+fn is_clear() -> Bool { window_at(0).json_at("pairs.0.clear") == "true" }
 
 test "misting on a timer names no source, unless the limit leaves out its echo" {
   with_server(() => {
     set_up_pair()
     retune(`{"window_steps":20,"max_lag_steps":4}`)
     misted = List.filled_by(20, step => [60, 80, 70, 62, 60][step % 5])
-    post_pair(nine, misted, [60] + misted[..18] + [64])
+    post_pair(0, misted, [60] + misted[..18] + [64])
     expect sources_at_nine() == "[]"
     expect lead_of(0) == `-4 "b" 1.000000 0.040340 false`
     expect verdict() == "-4 1.000000 0.040340 0.998368 []"
-    expect rows_of(export("b", "a", nine, nine + 20))[1]
-      .ends_with(",4,240,1.000000,0.040340,false,0.998368")
+    expect rows_of(export("b", "a", 0, 20))[1].ends_with(",4,240,1.000000,0.040340,false,0.998368")
 
     retune(`{"min_gain":0.001701}`)
     expect not is_clear() and sources_at_nine() == "[]"
@@ -711,7 +708,7 @@ test "probes that differ a little and post in turn name no source" {
     set_up_pair()
     for step in 0..10 {
       for (zone, turn) in [("a", step % 3), ("b", (step + 1) % 3)] {
-        sent = each_minute(nine + step, [68 + 2 * turn])
+        sent = each_minute(step, [68 + 2 * turn])
         expect post_from(zone, "p{turn + 1}", sent).status() == 200
       }
     }
@@ -732,14 +729,13 @@ test "no cycle that fits within the limit names a source" (cycle: Cycle, delay: 
     connect("a", "b")
     retune(`{"window_steps":20,"max_lag_steps":6,"min_overlap_steps":4,"min_gain":0.000001}`)
     repeated = List.filled_by(20 + delay, step => Int(cycle[step % cycle.size]))
-    post_pair(nine, repeated[delay..], repeated[..20])
+    post_pair(0, repeated[delay..], repeated[..20])
     expect sources_at_nine() == "[]"
   })
 }
 
-// The report for a range of minutes after nine.
 fn report(from: Int, to: Int) -> Reply {
-  grower().get("/sources?from={minute(nine + from)}&to={minute(nine + to)}")
+  grower().get("/sources?from={minute(from)}&to={minute(to)}")
 }
 
 // The items of a list in a reply, each as these fields with spaces between.
@@ -764,7 +760,7 @@ fn set_up_hour() {
   set_up_pair()
   connect("b", "c")
   post_pair(
-    nine,
+    0,
     spell_0 + spell_0 + spell_0 + spell_0 + spell_1 + swing,
     spell_1 + spell_2 + spell_2 + spell_1 + spell_0 + noisy_swing,
   )
@@ -808,7 +804,7 @@ test "a late reading changes the report, and is listed after its revision" {
     set_up_hour()
     seen = report(40, 50).json_at("revision")
     expect starts_in(changes_after(seen)) == []
-    _ = post_series("b", nine + 31, [85, 75, 62, 60, 60])
+    _ = post_series("b", 31, [85, 75, 62, 60, 60])
     expect starts_in(changes_after(seen)) == ["2027-01-07T09:30:00.000Z"]
 
     hour = report(0, 70)
@@ -830,10 +826,10 @@ fn windows_worked_out(from: Int, to: Int) -> Int {
 test "a report uses the windows' kept answers, and keeps those that it works out" {
   with_server(() => {
     set_up_hour()
-    expect is_worked_out(nine)
+    expect is_worked_out(0)
     expect windows_worked_out(0, 70) == 6
-    expect windows_worked_out(0, 70) == 0 and not is_worked_out(nine + 10)
-    _ = post_series("b", nine + 31, [85])
+    expect windows_worked_out(0, 70) == 0 and not is_worked_out(10)
+    _ = post_series("b", 31, [85])
     expect windows_worked_out(0, 70) == 1
   })
 }
@@ -841,7 +837,7 @@ test "a report uses the windows' kept answers, and keeps those that it works out
 test "a report is as of one moment, while readings, the map and the settings change" {
   with_server(() => {
     set_up_pair()
-    post_pair(nine, spell_1 + spell_1 + spell_1, spell_2 + spell_2 + spell_2)
+    post_pair(0, spell_1 + spell_1 + spell_1, spell_2 + spell_2 + spell_2)
     before = grower().get("/changes").json_at("revision")
     change = each(0..3)
     changed_zones = ["b 3 0, a 0 3", "", "a 0 0, b 0 0"][change]
@@ -849,7 +845,7 @@ test "a report is as of one moment, while readings, the map and the settings cha
       if i == 0 {
         // Each of these changes all three windows at once.
         match change {
-          0 => expect post_series("b", nine, spell_0 + spell_0 + spell_0).status() == 200
+          0 => expect post_series("b", 0, spell_0 + spell_0 + spell_0).status() == 200
           1 => expect grower().delete("/neighbors/a/b").status() == 204
           else => retune(`{"max_lag_steps":0}`)
         }
@@ -874,14 +870,14 @@ test "an empty range or map has an empty report, and a bad range is refused" {
   with_server(() => {
     expect report(0, 1).int_at("windows") == 1 and zones_in(report(0, 1)) == []
     set_up_pair()
-    post_pair(nine, spell_0, spell_1)
+    post_pair(0, spell_0, spell_1)
     empty = report(5, 5)
     expect empty.int_at("windows") == 0 and zones_in(empty) == ["a 0 0", "b 0 0"]
     expect pairs_in(empty) == ["a b 0 0 0 null"]
 
     expect report(1, 0).status() == 400 and report(1, 0).text_at("error") == "bad_range"
-    expect grower().get("/sources?from={minute(nine)}").status() == 400
-    expect sensor().get("/sources?from={minute(nine)}&to={minute(nine)}").status() == 403
+    expect grower().get("/sources?from={minute(0)}").status() == 400
+    expect sensor().get("/sources?from={minute(0)}&to={minute(0)}").status() == 403
   })
 }
 
@@ -957,11 +953,11 @@ test "a dashboard is told of a new offset, and not of one that a sensor already 
 const spell: List<Int> = [60, 60, 85, 75, 62, 60]
 
 fn post_spells(minutes_later: Int = 0) {
-  expect post_series("a", nine + minutes_later + 2, spell).status() == 200
-  expect post_series("b", nine + minutes_later + 1, spell).status() == 200
+  expect post_series("a", minutes_later + 2, spell).status() == 200
+  expect post_series("b", minutes_later + 1, spell).status() == 200
 }
 
-fn lag_at_nine() -> Int { window_at(nine).int_at("pairs.0.lag_steps") }
+fn lag_at_nine() -> Int { window_at(0).int_at("pairs.0.lag_steps") }
 
 test "an offset is a whole number of seconds up to an hour, and is only for growers" {
   with_server(() => {
@@ -1052,7 +1048,7 @@ test "an offset moves just its own sensor's readings" {
   with_server(() => {
     set_up_pair()
     post_spells()
-    batch = json.object().put("sensor", "spare").put("readings", each_minute(nine + 3, spell))
+    batch = json.object().put("sensor", "spare").put("readings", each_minute(3, spell))
     expect sensor().post("/zones/b/readings", batch.finish()).status() == 200
     expect lead_of(0).starts_with(`1 "a" 0.533562`) and sources_at_nine() == "[]"
 
@@ -1070,15 +1066,15 @@ test "an offset covers later readings, which are still listed and corrected by t
     set_offset("b", "main", 120)
     post_spells()
     expect lead_of(0) == a_leads and sources_at_nine() == `["a"]`
-    expect items_of(get_series("b", nine + 1, nine + 3), "readings", ["at", "humidity"])
+    expect items_of(get_series("b", 1, 3), "readings", ["at", "humidity"])
       == ["2027-01-07T09:01:00.000Z 60.00", "2027-01-07T09:02:00.000Z 60.00"]
 
-    revision = window_at(nine).int_at("revision")
+    revision = window_at(0).int_at("revision")
     set_offset("b", "main", 120)
-    expect window_at(nine).int_at("revision") == revision
+    expect window_at(0).int_at("revision") == revision
 
-    expect post_series("b", nine + 3, [80]).int_at("changed") == 1
-    expect get_series("b", nine, nine + 10).int_at("readings.size") == 6
+    expect post_series("b", 3, [80]).int_at("changed") == 1
+    expect get_series("b", 0, 10).int_at("readings.size") == 6
     expect lead_of(0) == `1 "a" 0.992023 0.045505 true`
   })
 }
@@ -1094,7 +1090,7 @@ test "an offset applies to reports and exports" {
     expect report(0, 30).json_at("consistent_sources") == `["a"]`
     expect zones_in(report(0, 30)) == ["a 3 0", "b 0 3"]
     expect pairs_in(report(0, 30)) == ["a b 3 0 0 60"]
-    rows = csv.rows(export("b", "a", nine, nine + 30).body, ',')[1..]
+    rows = csv.rows(export("b", "a", 0, 30).body, ',')[1..]
     expect rows.map(row => "{row[2]} {row[5]}") == ["a -1", "a -1", "a -1"]
   })
 }
@@ -1104,14 +1100,14 @@ test "a late reading changes the window that its offset puts it in, and no other
     off = each(-60, -10, 10, 60)  // in minutes
     set_up_pair()
     set_offset("b", "main", 60 * off)
-    _ = post_series("a", nine + 2, spell)
-    _ = post_series("b", nine + 3 - off, spell)
-    expect lead_of(0) == a_leads and is_worked_out(nine - off)
+    _ = post_series("a", 2, spell)
+    _ = post_series("b", 3 - off, spell)
+    expect lead_of(0) == a_leads and is_worked_out(-off)
 
     seen = last_revision()
-    _ = post_series("b", nine + 5 - off, [80])
+    _ = post_series("b", 5 - off, [80])
     expect starts_in(changes_after(seen)) == ["2027-01-07T09:00:00.000Z"]
-    expect lead_of(0) == `1 "a" 0.992023 0.045505 true` and not is_worked_out(nine - off)
+    expect lead_of(0) == `1 "a" 0.992023 0.045505 true` and not is_worked_out(-off)
   })
 }
 
@@ -1134,12 +1130,12 @@ test "an offset may move a reading out of the years 1 to 9998, and its window ca
 test "an offset and a late reading may come at once, while their window is being read" {
   with_server(() => {
     set_up_pair()
-    _ = post_series("a", nine + 2, spell)
+    _ = post_series("a", 2, spell)
     simulate(only: [], () => {
       _ = tasks.map_index(4, i => {
         if i == 0 { set_offset("b", "main", 600) }
-        if i == 1 { expect post_series("b", nine - 7, spell).status() == 200 }
-        expect window_at(nine).json_at("pairs.0.lag_steps") is "null" | "1"
+        if i == 1 { expect post_series("b", -7, spell).status() == 200 }
+        expect window_at(0).json_at("pairs.0.lag_steps") is "null" | "1"
       })
     })
 
@@ -1245,9 +1241,9 @@ test "there can be 1,000 ignored sensors" {
 // Zone a leads b by a minute, but another bay's probe, which leads both, has posted to b.
 fn set_up_stray() {
   set_up_pair()
-  expect post_series("a", nine + 2, spell).status() == 200
-  expect post_series("b", nine + 3, [60, 60, 70, 66, 61, 60]).status() == 200
-  expect post_from("b", "stray", each_minute(nine + 1, [60, 60, 99, 85, 65, 60])).status() == 200
+  expect post_series("a", 2, spell).status() == 200
+  expect post_series("b", 3, [60, 60, 70, 66, 61, 60]).status() == 200
+  expect post_from("b", "stray", each_minute(1, [60, 60, 99, 85, 65, 60])).status() == 200
 }
 
 const with_stray = `-1 0.956473 0.315334 -0.174493 ["b"]`
@@ -1267,17 +1263,16 @@ test "a stray probe names the wrong source, until it's ignored" {
 
     seen = last_revision()
     ignore("b", "stray")
-    revision = window_at(nine).int_at("revision")
+    revision = window_at(0).int_at("revision")
     for _ in 0..2 {
       expect changes_after(seen).json_at("all") == "true" and verdict() == without_stray
-      expect rows_of(export("a", "b", nine, nine + 10))[1]
-        .ends_with(",1,60,0.999822,0.096368,true,-0.858263")
+      expect rows_of(export("a", "b", 0, 10))[1].ends_with(",1,60,0.999822,0.096368,true,-0.858263")
       expect zones_in(report(0, 10)) == ["a 1 0", "b 0 1"]
       expect grower().get("/ignored").body
         == `{"sensors":[{"zone":"a","sensor":"stray"},{"zone":"b","sensor":"stray"}]}`
 
       ignore("b", "stray")
-      expect window_at(nine).int_at("revision") == revision
+      expect window_at(0).int_at("revision") == revision
       kill()
       start([])
     }
@@ -1290,9 +1285,9 @@ test "an ignored sensor's posts are saved, listed and announced, and count once 
     ignore("a", "stray")
     ignore("b", "stray")
     seen = last_revision()
-    expect post_from("b", "stray", each_minute(nine + 7, [90])).int_at("changed") == 1
+    expect post_from("b", "stray", each_minute(7, [90])).int_at("changed") == 1
     expect starts_in(changes_after(seen)) == ["2027-01-07T09:00:00.000Z"]
-    expect get_series("b", nine, nine + 10).int_at("readings.size") == 13
+    expect get_series("b", 0, 10).int_at("readings.size") == 13
     expect verdict() == without_stray
 
     ignore("b", "main")
@@ -1313,7 +1308,7 @@ test "a sensor may be ignored before it posts, or as it does, while its window i
       _ = tasks.map_index(4, i => {
         if i == 0 { ignore("b", "stray") }
         if i == 1 {
-          expect post_from("b", "stray", each_minute(nine + 7, [90])).status() == 200
+          expect post_from("b", "stray", each_minute(7, [90])).status() == 200
         }
 
         lag = lag_at_nine()
@@ -1322,7 +1317,7 @@ test "a sensor may be ignored before it posts, or as it does, while its window i
     })
 
     ignore("a", "new")
-    expect post_from("a", "new", each_minute(nine, spell_0)).status() == 200
+    expect post_from("a", "new", each_minute(0, spell_0)).status() == 200
     expect verdict() == without_stray
   })
 }
@@ -1338,21 +1333,21 @@ test "whatever fails, the answer is the one for the sensors that were saved as i
   })
 }
 
-// The minutes after nine that a page of readings has.
+// The minutes that a page of readings has.
 fn minutes_in(page: Reply) -> List<Int> {
   items_of(page, "readings", ["at"])
-    .map(at => ((time.parse(at) else panic("that's a time")) - minute(nine)) / 1m)
+    .map(at => ((time.parse(at) else panic("that's a time")) - minute(0)) / 1m)
 }
 
 test "a cursor only goes on with the range that it came from, however that's written" {
   with_server(() => {
-    _ = post_series("a", nine, [50, 51, 52, 53, 54, 55])
-    first = get_series("a", nine + 3, nine + 6, "&limit=2")
+    _ = post_series("a", 0, [50, 51, 52, 53, 54, 55])
+    first = get_series("a", 3, 6, "&limit=2")
     expect minutes_in(first) == [3, 4]
     cursor = "&cursor={first.text_at("next")}"
 
     for (from, to, minutes) in [(0, 3, [0, 1]), (0, 6, [0, 1]), (3, 7, [3, 4])] {
-      page = get_series("a", nine + from, nine + to, "&limit=2{cursor}")
+      page = get_series("a", from, to, "&limit=2{cursor}")
       expect minutes_in(page) == minutes and page.json_at("next") != "null"
     }
 
