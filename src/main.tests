@@ -40,6 +40,16 @@ fn post_series(zone: Str, first_minute: Int, values: [Int]) -> Reply {
   sensor().post("/zones/{zone}/readings", json.object().put("readings", sent).finish())
 }
 
+fn post_from(zone: Str, name: Str, sent: [Sent]) -> Reply {
+  batch = json.object().put("sensor", name).put("readings", sent).finish()
+  sensor().post("/zones/{zone}/readings", batch)
+}
+
+// One reading, with its time just as it's written here.
+fn post_at(zone: Str, at: Str) -> Reply {
+  sensor().post("/zones/{zone}/readings", "\{\"readings\":[\{\"at\":\"{at}\",\"humidity\":50}]}")
+}
+
 test "readings survive a crash, and a batch that's sent again changes nothing" {
   with_server(() => {
     expect post_series("a", 0, [50, 60]).body == `{"accepted":2,"changed":2}`
@@ -127,9 +137,7 @@ test "a series is listed in the order of its times, a page at a time" {
 test "two sensors in a zone can report the same moment" {
   with_server(() => {
     for name in ["north", "south"] {
-      sent = [Sent { at: minute(0), humidity: 50 }]
-      batch = json.object().put("sensor", name).put("readings", sent).finish()
-      expect sensor().post("/zones/a/readings", batch).int_at("changed") == 1
+      expect post_from("a", name, each_minute(0, [50])).int_at("changed") == 1
     }
 
     expect get_series("a", 0, 1).int_at("readings.size") == 2
@@ -266,8 +274,7 @@ test "any time that a reading may have has a window" {
   with_server(() => {
     connect("a", "b")
     for at in ["0001-01-01T00:00:00Z", "1969-12-31T23:59:59.999999Z", "9998-12-31T23:59:59+01:00"] {
-      batch = "\{\"readings\":[\{\"at\":\"{at}\",\"humidity\":50}]}"
-      expect sensor().post("/zones/a/readings", batch).status() == 200
+      expect post_at("a", at).status() == 200
       expect grower().get("/windows/{at}").status() == 200
     }
 
@@ -281,8 +288,7 @@ test "the first and last windows can be read by the start and end that a dashboa
     retune(each(`{"window_steps":100}`, `{"window_steps":1440,"step_seconds":3600}`))
     connect("a", "b")
     at = each("0001-01-01T00:00:00Z", "9998-12-31T23:59:59.999999Z")
-    batch = "\{\"readings\":[\{\"at\":\"{at}\",\"humidity\":50}]}"
-    expect sensor().post("/zones/a/readings", batch).status() == 200
+    expect post_at("a", at).status() == 200
 
     changes = changes_after("2")
     (from, to) = (changes.text_at("windows.0.start"), changes.text_at("windows.0.end"))
@@ -352,13 +358,12 @@ test "a batch that corrects itself changes nothing when it's sent again" {
   with_server(() => {
     set_up_leader()
     sent = [Sent { at: minute(0), humidity: 99 }, Sent { at: minute(0), humidity: 55 }]
-    batch = json.object().put("readings", sent).finish()
-    first = sensor().post("/zones/b/readings", batch)
+    first = post_from("b", "main", sent)
     expect is_worked_out(0)
     dashboard = grower().stream("/events")
     expect dashboard.next(2s).header("event") == "changed"
 
-    expect sensor().post("/zones/b/readings", batch).body == `{"accepted":2,"changed":0}`
+    expect post_from("b", "main", sent).body == `{"accepted":2,"changed":0}`
     expect not is_worked_out(0) and dashboard.read_for(5s).is_empty()
     expect first.body == `{"accepted":2,"changed":1}`
     expect get_series("b", 0, 1).json_at("readings.0.humidity") == "55.00"
@@ -696,11 +701,6 @@ test "misting on a timer names no source, unless the limit leaves out its echo" 
     retune(`{"max_lag_steps":0}`)
     expect verdict() == "0 0.040340 0.040340 null []"
   })
-}
-
-fn post_from(zone: Str, name: Str, sent: [Sent]) -> Reply {
-  batch = json.object().put("sensor", name).put("readings", sent).finish()
-  sensor().post("/zones/{zone}/readings", batch)
 }
 
 test "probes that differ a little and post in turn name no source" {
@@ -1048,8 +1048,7 @@ test "an offset moves just its own sensor's readings" {
   with_server(() => {
     set_up_pair()
     post_spells()
-    batch = json.object().put("sensor", "spare").put("readings", each_minute(3, spell))
-    expect sensor().post("/zones/b/readings", batch.finish()).status() == 200
+    expect post_from("b", "spare", each_minute(3, spell)).status() == 200
     expect lead_of(0).starts_with(`1 "a" 0.533562`) and sources_at_nine() == "[]"
 
     set_offset("b", "main", 120)
@@ -1117,8 +1116,7 @@ test "an offset may move a reading out of the years 1 to 9998, and its window ca
     connect("a", "b")
     (at, seconds) = each(("0001-01-01T00:00:00Z", -3_600), ("9998-12-31T23:59:59.999999Z", 3_600))
     set_offset("a", "main", seconds)
-    batch = "\{\"readings\":[\{\"at\":\"{at}\",\"humidity\":50}]}"
-    expect sensor().post("/zones/a/readings", batch).status() == 200
+    expect post_at("a", at).status() == 200
 
     changes = changes_after("3")
     (from, to) = (changes.text_at("windows.0.start"), changes.text_at("windows.0.end"))
@@ -1390,10 +1388,7 @@ test "any cursor goes on with its own list, and gives the whole of every other" 
     var lists = List<(Listing, List<Text>)>()
     for zone in ["a", "a-"] {
       sent = times.map(at => Sent { at, humidity: 50 })
-      for name in ["north", "south"] {
-        batch = json.object().put("sensor", name).put("readings", sent).finish()
-        expect sensor().post("/zones/{zone}/readings", batch).status() == 200
-      }
+      for name in ["north", "south"] { expect post_from(zone, name, sent).status() == 200 }
 
       for i, from in times {
         for j in i + 1..times.size {
