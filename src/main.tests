@@ -6,6 +6,7 @@ import time
 import server/access_test { Customer }
 import server/request_search
 import server/scenarios { Reply, TestClient, anonymous, as_user, checkpoint, kill, start }
+import ./correlation { Correlation }
 
 with scenarios
 
@@ -222,6 +223,29 @@ fn use_short_windows() {
 
 fn window_at(count: Int) -> Reply { grower().get("/windows/{minute(count)}") }
 
+// What a window says of one pair, and the likely sources that it names.
+data Verdict {
+  lag: Int?,
+  leader: Text?,
+  correlations: List<Correlation?>,  // at that lag, at lag 0, and in reverse
+  clear: Bool,
+  sources: List<Text>,
+}
+
+// Reads the window of 09:00, in one request.
+fn verdict(pair: Int = 0) -> Verdict {
+  answer = window_at(0)
+  Verdict {
+    lag: json.decode<Int?>(answer.json_at("pairs.{pair}.lag_steps")),
+    leader: json.decode<Text?>(answer.json_at("pairs.{pair}.leader")),
+    correlations: ["correlation", "zero_lag_correlation", "reverse_correlation"].map(
+      field => json.decode<Correlation?>(answer.json_at("pairs.{pair}.{field}"))
+    ),
+    clear: json.decode<Bool>(answer.json_at("pairs.{pair}.clear")),
+    sources: json.decode<List<Text>>(answer.json_at("likely_sources")),
+  }
+}
+
 test "damp that spreads from the middle bay is traced to it" {
   with_server(() => {
     use_short_windows()
@@ -331,8 +355,6 @@ fn set_up_leader() {
   _ = post_series("b", 0, spell_at(6))
 }
 
-fn first_lag() -> Int { window_at(0).int_at("pairs.0.lag_steps") }
-
 fn is_worked_out(count: Int) -> Bool {
   since = checkpoint()
   expect window_at(count).status() == 200
@@ -350,7 +372,7 @@ test "an answer is kept until a reading lands in its own window" {
 
     _ = post_series("b", 0, spell_at(3))
     expect is_worked_out(0) and not is_worked_out(12)
-    expect first_lag() == -1 and window_at(0).json_at("likely_sources") == `["b"]`
+    expect verdict().lag == -1 and verdict().sources == ["b"]
   })
 }
 
@@ -373,9 +395,9 @@ test "a batch that corrects itself changes nothing when it's sent again" {
 test "a kept answer isn't served after the map or the settings change" {
   with_server(() => {
     set_up_leader()
-    expect first_lag() == 2
+    expect verdict().lag == 2
     retune(`{"max_lag_steps":1}`)
-    expect first_lag() == 1
+    expect verdict().lag == 1
     _ = grower().delete("/neighbors/a/b")
     expect window_at(0).json_at("pairs") == "[]"
   })
@@ -384,7 +406,7 @@ test "a kept answer isn't served after the map or the settings change" {
 test "a reading that came while windows had another length isn't missed when they change back" {
   with_server(() => {
     set_up_leader()
-    expect first_lag() == 2
+    expect verdict().lag == 2
     retune(`{"window_steps":7}`)
     _ = post_series("b", 7, [0, 100, 0, 100, 0])  // These are now in the window at minute 6.
     use_short_windows()
@@ -398,15 +420,15 @@ test "a late reading isn't hidden by an answer that was being worked out as it c
     simulate(only: [], () => {
       _ = tasks.map_index(3, i => {
         if i > 0 {
-          expect first_lag() is 2 | -1
+          expect verdict().lag is some(2 | -1)
         } else {
           expect post_series("b", 0, spell_at(3)).status() == 200
-          expect first_lag() == -1
+          expect verdict().lag == -1
         }
       })
     })
 
-    expect first_lag() == -1
+    expect verdict().lag == -1
   })
 }
 
@@ -416,15 +438,15 @@ test "a lower limit isn't hidden by an answer that was being worked out as it wa
     simulate(only: [], () => {
       _ = tasks.map_index(3, i => {
         if i > 0 {
-          expect first_lag() is 2 | 1
+          expect verdict().lag is some(2 | 1)
         } else {
           retune(`{"max_lag_steps":1}`)
-          expect first_lag() == 1
+          expect verdict().lag == 1
         }
       })
     })
 
-    expect first_lag() == 1
+    expect verdict().lag == 1
   })
 }
 
@@ -449,11 +471,11 @@ test "a window's parts may arrive at once and in any order, while it's being rea
 test "whatever fails, the answer is the one for the readings that were saved" {
   with_server(() => {
     set_up_leader()
-    expect first_lag() == 2
+    expect verdict().lag == 2
     reply = simulate(() => post_series("b", 0, spell_at(3)))
     is_saved = get_series("b", 3, 4).json_at("readings.0.humidity") == "90.00"
     expect is_saved or reply.end is not :status(200)
-    expect first_lag() == if is_saved { -1 } else { 2 }
+    expect verdict().lag == if is_saved { -1 } else { 2 }
   })
 }
 
@@ -466,7 +488,7 @@ fn starts_in(changes: Reply) -> List<Text> {
 test "a dashboard is told which window a late reading changed, and can then read the new answer" {
   with_server(() => {
     set_up_leader()
-    expect first_lag() == 2
+    expect verdict().lag == 2
     dashboard = grower().stream("/events")
     expect dashboard.next(2s).header("event") == "changed"
     seen = grower().get("/changes").json_at("revision")
@@ -479,7 +501,7 @@ test "a dashboard is told which window a late reading changed, and can then read
       expect changes.json_at("windows.0.{field}") == window_at(0).json_at(field)
     }
 
-    expect first_lag() == -1
+    expect verdict().lag == -1
 
     _ = post_series("b", 0, spell_at(3))  // This changes nothing.
     expect dashboard.read_for(5s).is_empty()
@@ -602,29 +624,29 @@ fn post_pair(first_minute: Int, a: [Int], b: [Int]) {
   expect post_series("b", first_minute, b).status() == 200
 }
 
-// A pair's lag, leader, two correlations and whether it's clear, in the window at nine.
-fn lead_of(pair: Int) -> Text {
-  answer = window_at(0)
-  fields = ["lag_steps", "leader", "correlation", "zero_lag_correlation", "clear"]
-  fields.map(field => answer.json_at("pairs.{pair}.{field}")).join(" ")
-}
-
-fn sources_at_nine() -> Text { window_at(0).json_at("likely_sources") }
-
 test "a damp spell is a clear lead, and names its source unless a neighbor keeps step" {
   with_server(() => {
     set_up_pair()
     post_pair(0, spell_0, spell_1)
-    expect lead_of(0) == `1 "a" 1.000000 0.337367 true` and sources_at_nine() == `["a"]`
+    lead = Verdict {
+      lag: 1,
+      leader: "a",
+      correlations: [1, 0.337367, -0.221884],
+      clear: true,
+      sources: ["a"],
+    }
+
+    expect verdict() == lead
     retune(`{"min_gain":1}`)
-    expect lead_of(0) == `1 "a" 1.000000 0.337367 true` and sources_at_nine() == `["a"]`
+    expect verdict() == lead
     expect rows_of(export("b", "a", 0, 10))[1]
       == "b,a,a,2027-01-07T09:00:00.000Z,2027-01-07T09:10:00.000Z,-1,-60,1.000000,0.337367,true,-0.221884"
 
     connect("a", "c")
     _ = post_series("c", 0, spell_0)
-    expect lead_of(0) == `1 "a" 1.000000 0.337367 true`
-    expect lead_of(1) == `0 null 1.000000 1.000000 false` and sources_at_nine() == "[]"
+    expect verdict() == Verdict { ..lead, sources: [] }
+    expect verdict(pair: 1)
+      == Verdict { lag: 0, leader: none, correlations: [1, 1, none], clear: false, sources: [] }
   })
 }
 
@@ -633,16 +655,24 @@ test "the day's swing isn't a clear lead, unless min_gain is low enough" {
     set_up_pair()
     post_pair(0, swing, noisy_swing)
     expect grower().get("/settings").json_at("min_gain") == "0.300000"
-    expect lead_of(0) == `-1 "b" 0.995806 0.994032 false` and sources_at_nine() == "[]"
+    faint = Verdict {
+      lag: -1,
+      leader: "b",
+      correlations: [0.995806, 0.994032, 0.995511],
+      clear: false,
+      sources: [],
+    }
+
+    expect verdict() == faint
 
     seen = window_at(0).json_at("revision")
     retune(`{"min_gain":0.04943}`)
-    expect lead_of(0) == `-1 "b" 0.995806 0.994032 true` and sources_at_nine() == `["b"]`
+    expect verdict() == Verdict { ..faint, clear: true, sources: ["b"] }
     expect changes_after(seen).json_at("all") == "true"
 
     for settings in [`{"min_gain":0.049431}`, `{"min_gain":0.297252}`] {
       retune(settings)
-      expect verdict() == "-1 0.995806 0.994032 0.995511 []" and not is_clear()
+      expect verdict() == faint
     }
   })
 }
@@ -653,7 +683,13 @@ test "README.md's example names bay-1" {
     connect("bay-1", "bay-2")
     _ = post_series("bay-1", 0, [60, 85, 75, 62, 60])
     _ = post_series("bay-2", 1, [58, 80, 73, 61])
-    expect verdict() == `1 0.996135 -0.165562 null ["bay-1"]`
+    expect verdict() == Verdict {
+      lag: 1,
+      leader: "bay-1",
+      correlations: [0.996135, -0.165562, none],
+      clear: true,
+      sources: ["bay-1"],
+    }
   })
 }
 
@@ -662,21 +698,19 @@ test "a lead that can't be compared with lag 0 is only clear with min_gain 0" {
     set_up_pair()
     _ = post_series("a", 0, [60, 85, 75, 62])
     _ = post_series("b", 1, [58, 80, 73, 61])
-    expect lead_of(0) == `1 "a" 0.996135 null false` and sources_at_nine() == "[]"
+    unjudged = Verdict {
+      lag: 1,
+      leader: "a",
+      correlations: [0.996135, none, none],
+      clear: false,
+      sources: [],
+    }
+
+    expect verdict() == unjudged
     retune(`{"min_gain":0}`)
-    expect lead_of(0) == `1 "a" 0.996135 null true` and sources_at_nine() == `["a"]`
+    expect verdict() == Verdict { ..unjudged, clear: true, sources: ["a"] }
   })
 }
-
-// The first pair's lag and three correlations, and then the likely sources, in the window at nine.
-fn verdict() -> Text {
-  answer = window_at(0)
-  fields = ["lag_steps", "correlation", "zero_lag_correlation", "reverse_correlation"]
-  fit = fields.map(field => answer.json_at("pairs.0.{field}")).join(" ")
-  "{fit} {answer.json_at("likely_sources")}"
-}
-
-fn is_clear() -> Bool { window_at(0).json_at("pairs.0.clear") == "true" }
 
 test "misting on a timer names no source, unless the limit leaves out its echo" {
   with_server(() => {
@@ -684,22 +718,41 @@ test "misting on a timer names no source, unless the limit leaves out its echo" 
     retune(`{"window_steps":20,"max_lag_steps":4}`)
     misted = List.filled_by(20, step => [60, 80, 70, 62, 60][step % 5])
     post_pair(0, misted, [60] + misted[..18] + [64])
-    expect sources_at_nine() == "[]"
-    expect lead_of(0) == `-4 "b" 1.000000 0.040340 false`
-    expect verdict() == "-4 1.000000 0.040340 0.998368 []"
+    echo = Verdict {
+      lag: -4,
+      leader: "b",
+      correlations: [1, 0.04034, 0.998368],
+      clear: false,
+      sources: [],
+    }
+
+    expect verdict() == echo
     expect rows_of(export("b", "a", 0, 20))[1].ends_with(",4,240,1.000000,0.040340,false,0.998368")
 
     retune(`{"min_gain":0.001701}`)
-    expect not is_clear() and sources_at_nine() == "[]"
+    expect verdict() == echo
     for settings in [`{"min_gain":0.0017}`, `{"min_gain":0}`] {
       retune(settings)
-      expect is_clear() and sources_at_nine() == `["b"]`
+      expect verdict() == Verdict { ..echo, clear: true, sources: ["b"] }
     }
 
     retune(`{"min_gain":0.3,"max_lag_steps":2}`)
-    expect verdict() == `1 0.998368 0.040340 -0.542532 ["a"]`
+    expect verdict() == Verdict {
+      lag: 1,
+      leader: "a",
+      correlations: [0.998368, 0.04034, -0.542532],
+      clear: true,
+      sources: ["a"],
+    }
+
     retune(`{"max_lag_steps":0}`)
-    expect verdict() == "0 0.040340 0.040340 null []"
+    expect verdict() == Verdict {
+      lag: 0,
+      leader: none,
+      correlations: [0.04034, 0.04034, none],
+      clear: false,
+      sources: [],
+    }
   })
 }
 
@@ -713,10 +766,16 @@ test "probes that differ a little and post in turn name no source" {
       }
     }
 
-    expect sources_at_nine() == "[]"
-    expect verdict() == "-1 1.000000 -0.466252 1.000000 []" and not is_clear()
+    expect verdict() == Verdict {
+      lag: -1,
+      leader: "b",
+      correlations: [1, -0.466252, 1],
+      clear: false,
+      sources: [],
+    }
+
     retune(`{"min_gain":0}`)
-    expect sources_at_nine() == `["b"]`
+    expect verdict().sources == ["b"]
   })
 }
 
@@ -730,7 +789,7 @@ test "no cycle that fits within the limit names a source" (cycle: Cycle, delay: 
     retune(`{"window_steps":20,"max_lag_steps":6,"min_overlap_steps":4,"min_gain":0.000001}`)
     repeated = List.filled_by(20 + delay, step => Int(cycle[step % cycle.size]))
     post_pair(0, repeated[delay..], repeated[..20])
-    expect sources_at_nine() == "[]"
+    expect verdict().sources == []
   })
 }
 
@@ -957,8 +1016,6 @@ fn post_spells(minutes_later: Int = 0) {
   expect post_series("b", minutes_later + 1, spell).status() == 200
 }
 
-fn lag_at_nine() -> Int { window_at(0).int_at("pairs.0.lag_steps") }
-
 test "an offset is a whole number of seconds up to an hour, and is only for growers" {
   with_server(() => {
     set_up_pair()
@@ -977,7 +1034,7 @@ test "an offset is a whole number of seconds up to an hour, and is only for grow
 
     for seconds in [3_600, -3_600] {
       set_offset("c", "main", seconds)
-      expect listed_clocks() == ["c main {seconds}"] and lag_at_nine() == -1
+      expect listed_clocks() == ["c main {seconds}"] and verdict().lag == -1
     }
   })
 }
@@ -1002,26 +1059,36 @@ test "there can be 1,000 offsets that aren't 0" {
   })
 }
 
-const b_leads = `-1 "b" 1.000000 0.104150 true`
-const a_leads = `1 "a" 1.000000 0.104150 true`
+const b_leads = Verdict {
+  lag: -1,
+  leader: "b",
+  correlations: [1, 0.10415, -0.858263],
+  clear: true,
+  sources: ["b"],
+}
+
+const a_leads = Verdict { ..b_leads, lag: 1, leader: "a", sources: ["a"] }
+
+// The same, once the peak of b's spell has been corrected to 80.
+const after_correction = Verdict { ..a_leads, correlations: [0.992023, 0.045505, -0.902632] }
 
 test "a slow clock names the wrong source, until it's given an offset" {
   with_server(() => {
     set_up_pair()
     post_spells()
-    expect lead_of(0) == b_leads and sources_at_nine() == `["b"]`
+    expect verdict() == b_leads
 
     seen = last_revision()
     set_offset("b", "main", 120)
     for _ in 0..2 {
-      expect lead_of(0) == a_leads and sources_at_nine() == `["a"]`
+      expect verdict() == a_leads
       expect changes_after(seen).json_at("all") == "true" and listed_clocks() == ["b main 120"]
       kill()
       start([])
     }
 
     set_offset("b", "main", 0)
-    expect lead_of(0) == b_leads and sources_at_nine() == `["b"]` and listed_clocks() == []
+    expect verdict() == b_leads and listed_clocks() == []
   })
 }
 
@@ -1031,16 +1098,16 @@ test "an offset moves each reading to the step that has its corrected time" {
     post_spells()
     for (seconds, lag) in [(59, -1), (60, 0), (119, 0), (-1, -2)] {
       set_offset("b", "main", seconds)
-      expect lag_at_nine() == lag
-      if lag == 0 { expect sources_at_nine() == "[]" }
+      expect verdict().lag == lag
+      if lag == 0 { expect verdict().sources == [] }
     }
 
     set_offset("b", "main", 0)
     set_offset("a", "main", -120)
-    expect lag_at_nine() == 1
+    expect verdict().lag == 1
     set_offset("b", "main", 60)
     set_offset("a", "main", 60)
-    expect lag_at_nine() == -1 and listed_clocks() == ["a main 60", "b main 60"]
+    expect verdict().lag == -1 and listed_clocks() == ["a main 60", "b main 60"]
   })
 }
 
@@ -1049,13 +1116,19 @@ test "an offset moves just its own sensor's readings" {
     set_up_pair()
     post_spells()
     expect post_from("b", "spare", each_minute(3, spell)).status() == 200
-    expect lead_of(0).starts_with(`1 "a" 0.533562`) and sources_at_nine() == "[]"
+    expect verdict() == Verdict {
+      lag: 1,
+      leader: "a",
+      correlations: [0.533562, 0.362682, 0.533462],
+      clear: false,
+      sources: [],
+    }
 
     set_offset("b", "main", 120)
-    expect lead_of(0) == a_leads and sources_at_nine() == `["a"]`
+    expect verdict() == a_leads
     set_offset("b", "main", 0)
     set_offset("b", "spare", -120)
-    expect lead_of(0) == b_leads and sources_at_nine() == `["b"]`
+    expect verdict() == b_leads
   })
 }
 
@@ -1064,7 +1137,7 @@ test "an offset covers later readings, which are still listed and corrected by t
     set_up_pair()
     set_offset("b", "main", 120)
     post_spells()
-    expect lead_of(0) == a_leads and sources_at_nine() == `["a"]`
+    expect verdict() == a_leads
     expect items_of(get_series("b", 1, 3), "readings", ["at", "humidity"])
       == ["2027-01-07T09:01:00.000Z 60.00", "2027-01-07T09:02:00.000Z 60.00"]
 
@@ -1074,7 +1147,7 @@ test "an offset covers later readings, which are still listed and corrected by t
 
     expect post_series("b", 3, [80]).int_at("changed") == 1
     expect get_series("b", 0, 10).int_at("readings.size") == 6
-    expect lead_of(0) == `1 "a" 0.992023 0.045505 true`
+    expect verdict() == after_correction
   })
 }
 
@@ -1101,12 +1174,12 @@ test "a late reading changes the window that its offset puts it in, and no other
     set_offset("b", "main", 60 * off)
     _ = post_series("a", 2, spell)
     _ = post_series("b", 3 - off, spell)
-    expect lead_of(0) == a_leads and is_worked_out(-off)
+    expect verdict() == a_leads and is_worked_out(-off)
 
     seen = last_revision()
     _ = post_series("b", 5 - off, [80])
     expect starts_in(changes_after(seen)) == ["2027-01-07T09:00:00.000Z"]
-    expect lead_of(0) == `1 "a" 0.992023 0.045505 true` and not is_worked_out(-off)
+    expect verdict() == after_correction and not is_worked_out(-off)
   })
 }
 
@@ -1133,11 +1206,11 @@ test "an offset and a late reading may come at once, while their window is being
       _ = tasks.map_index(4, i => {
         if i == 0 { set_offset("b", "main", 600) }
         if i == 1 { expect post_series("b", -7, spell).status() == 200 }
-        expect window_at(0).json_at("pairs.0.lag_steps") is "null" | "1"
+        expect verdict().lag is none | some(1)
       })
     })
 
-    expect lead_of(0) == a_leads
+    expect verdict() == a_leads
   })
 }
 
@@ -1145,11 +1218,11 @@ test "whatever fails, the answer is the one for the offset that was saved" {
   with_server(() => {
     set_up_pair()
     post_spells()
-    expect lead_of(0) == b_leads
+    expect verdict() == b_leads
     reply = simulate(() => put_offset("b", "main", 120))
     is_saved = listed_clocks() == ["b main 120"]
     expect is_saved or reply.end is not :status(204)
-    expect lead_of(0) == if is_saved { a_leads } else { b_leads }
+    expect verdict() == if is_saved { a_leads } else { b_leads }
   })
 }
 
@@ -1244,8 +1317,21 @@ fn set_up_stray() {
   expect post_from("b", "stray", each_minute(1, [60, 60, 99, 85, 65, 60])).status() == 200
 }
 
-const with_stray = `-1 0.956473 0.315334 -0.174493 ["b"]`
-const without_stray = `1 0.999822 0.096368 -0.858263 ["a"]`
+const with_stray = Verdict {
+  lag: -1,
+  leader: "b",
+  correlations: [0.956473, 0.315334, -0.174493],
+  clear: true,
+  sources: ["b"],
+}
+
+const without_stray = Verdict {
+  lag: 1,
+  leader: "a",
+  correlations: [0.999822, 0.096368, -0.858263],
+  clear: true,
+  sources: ["a"],
+}
 
 test "a stray probe names the wrong source, until it's ignored" {
   with_server(() => {
@@ -1253,7 +1339,7 @@ test "a stray probe names the wrong source, until it's ignored" {
     expect verdict() == with_stray
     for (gain, clear) in [("0.936425", true), ("0.936426", false), ("0.3", true)] {
       retune("\{\"min_gain\":{gain}}")
-      expect is_clear() == clear
+      expect verdict().clear == clear
     }
 
     ignore("a", "stray")
@@ -1289,12 +1375,19 @@ test "an ignored sensor's posts are saved, listed and announced, and count once 
     expect verdict() == without_stray
 
     ignore("b", "main")
-    expect verdict() == "null null null null []"
+    expect verdict() == Verdict {
+      lag: none,
+      leader: none,
+      correlations: [none, none, none],
+      clear: false,
+      sources: [],
+    }
+
     expect pairs_in(report(0, 10)) == ["a b 0 0 1 null"]
 
     bring_back("b", "main")
     bring_back("b", "stray")
-    expect verdict() == `-1 0.956473 0.062984 -0.055240 ["b"]`
+    expect verdict() == Verdict { ..with_stray, correlations: [0.956473, 0.062984, -0.05524] }
     expect grower().delete(ignored_path("b", "stray")).status() == 404
   })
 }
@@ -1309,7 +1402,7 @@ test "a sensor may be ignored before it posts, or as it does, while its window i
           expect post_from("b", "stray", each_minute(7, [90])).status() == 200
         }
 
-        lag = lag_at_nine()
+        lag = verdict().lag
         expect lag == 1 or (i > 0 and lag == -1)
       })
     })
