@@ -1,55 +1,23 @@
-// These tests run the real server on a simulated network, disk and clock.
+// Who may call, and searches that try every route. The scenes for each feature are in scenes/.
 import csv
-import json { Json }
+import json
 import tasks
 import time
 import server/access_test { Customer }
 import server/request_search
-import server/scenarios { Reply, TestClient, anonymous, as_user, checkpoint, kill, start }
-import ./correlation { Correlation }
+import server/scenarios { Reply, anonymous, checkpoint, kill, start }
+import ./scenes/helpers {
+  changes_after, client, connect, each_minute, export, get_series, grower, ignore, ignored_path,
+  is_worked_out, items_of, last_revision, listed_clocks, minute, pairs_in, post_at, post_from,
+  post_pair, post_series, put_clock, put_ignored, put_offset, report, retune, revisions, rows_of,
+  sensor, Sent, set_offset, starts_in, tokens, Verdict, verdict, window_at, with_server, zones_in,
+}
+import ./scenes/set_ups {
+  noisy_swing, set_up_leader, set_up_pair, spell, spell_0, spell_1, spell_2, spell_at, swing,
+  use_short_windows,
+}
 
 with scenarios
-
-const tokens: List<Text> = [
-  "GROWER_TOKENS=ann:ann-0123456789abcdef",
-  "SENSOR_TOKENS=probe:probe-0123456789abcdef",
-]
-
-fn with_server(scene: fn()) { scenarios.run(main, settings: tokens, scene) }
-
-fn client(name: Str) -> TestClient {
-  as_user(name).with_header("authorization", "Bearer {name}-0123456789abcdef")
-}
-
-fn grower() -> TestClient { client("ann") }
-fn sensor() -> TestClient { client("probe") }
-
-// Every scene counts its times in minutes after 09:00 on 2027-01-07.
-fn minute(count: Int) -> Moment {
-  (time.parse("2027-01-07T09:00:00Z") else panic("that's a time")) + 1m * count
-}
-
-data Sent is Json { at: Moment, humidity: Int }
-
-// A reading for each minute, from `first_minute` on.
-fn each_minute(first_minute: Int, values: [Int]) -> List<Sent> {
-  List.filled_by(values.size, i => Sent { at: minute(first_minute + i), humidity: values[i] })
-}
-
-fn post_series(zone: Str, first_minute: Int, values: [Int]) -> Reply {
-  sent = each_minute(first_minute, values)
-  sensor().post("/zones/{zone}/readings", json.object().put("readings", sent).finish())
-}
-
-fn post_from(zone: Str, name: Str, sent: [Sent]) -> Reply {
-  batch = json.object().put("sensor", name).put("readings", sent).finish()
-  sensor().post("/zones/{zone}/readings", batch)
-}
-
-// One reading, with its time just as it's written here.
-fn post_at(zone: Str, at: Str) -> Reply {
-  sensor().post("/zones/{zone}/readings", "\{\"readings\":[\{\"at\":\"{at}\",\"humidity\":50}]}")
-}
 
 test "readings survive a crash, and a batch that's sent again changes nothing" {
   with_server(() => {
@@ -113,10 +81,6 @@ test "the server won't start if a sensor could pass for a grower" {
   )
 }
 
-fn get_series(zone: Str, from: Int, to: Int, more: Str = "") -> Reply {
-  grower().get("/zones/{zone}/readings?from={minute(from)}&to={minute(to)}{more}")
-}
-
 test "a series is listed in the order of its times, a page at a time" {
   with_server(() => {
     _ = post_series("a", 2, [52, 53, 54])
@@ -156,10 +120,6 @@ test "whatever fails, an accepted batch is kept, and no batch is kept in part" {
   })
 }
 
-fn connect(first: Str, second: Str) {
-  expect grower().put("/neighbors/{first}/{second}", "").status() == 204
-}
-
 test "two zones are neighbors whichever is named first" {
   with_server(() => {
     connect("b", "a")
@@ -174,8 +134,6 @@ test "two zones are neighbors whichever is named first" {
     expect grower().get("/neighbors").json_at("pairs") == `[{"first":"b","second":"c"}]`
   })
 }
-
-fn retune(body: Str) { expect grower().patch("/settings", body).status() == 200 }
 
 test "a change to the settings keeps those that it leaves out, and survives a crash" {
   with_server(() => {
@@ -209,41 +167,6 @@ test "settings that are out of range, or leave no room for the longest lag, are 
 
     expect grower().get("/settings").body == before
   })
-}
-
-// Twelve minutes' readings, with a damp spell that peaks in this one.
-fn spell_at(peak: Int) -> List<Int> {
-  List.filled_by(12, step => max(90 - 15 * (step - peak).abs(), 50))
-}
-
-// Makes windows of twelve minutes, with lags of up to three.
-fn use_short_windows() {
-  retune(`{"window_steps":12,"max_lag_steps":3,"min_overlap_steps":4}`)
-}
-
-fn window_at(count: Int) -> Reply { grower().get("/windows/{minute(count)}") }
-
-// What a window says of one pair, and the likely sources that it names.
-data Verdict {
-  lag: Int?,
-  leader: Text?,
-  correlations: List<Correlation?>,  // at that lag, at lag 0, and in reverse
-  clear: Bool,
-  sources: List<Text>,
-}
-
-// Reads the window of 09:00, in one request.
-fn verdict(pair: Int = 0) -> Verdict {
-  answer = window_at(0)
-  Verdict {
-    lag: json.decode<Int?>(answer.json_at("pairs.{pair}.lag_steps")),
-    leader: json.decode<Text?>(answer.json_at("pairs.{pair}.leader")),
-    correlations: ["correlation", "zero_lag_correlation", "reverse_correlation"].map(
-      field => json.decode<Correlation?>(answer.json_at("pairs.{pair}.{field}"))
-    ),
-    clear: json.decode<Bool>(answer.json_at("pairs.{pair}.clear")),
-    sources: json.decode<List<Text>>(answer.json_at("likely_sources")),
-  }
 }
 
 test "damp that spreads from the middle bay is traced to it" {
@@ -325,8 +248,6 @@ test "the first and last windows can be read by the start and end that a dashboa
   })
 }
 
-fn revisions() -> List<Int> { [0, 12].map(start => window_at(start).int_at("revision")) }
-
 test "a window's revision rises with its own readings, the map and the settings" {
   with_server(() => {
     expect revisions() == [0, 0]
@@ -345,20 +266,6 @@ test "a window's revision rises with its own readings, the map and the settings"
     _ = grower().delete("/neighbors/a/b")
     expect revisions() == [4, 4]
   })
-}
-
-// In the first window, zone a leads zone b by two minutes.
-fn set_up_leader() {
-  use_short_windows()
-  connect("a", "b")
-  _ = post_series("a", 0, spell_at(4))
-  _ = post_series("b", 0, spell_at(6))
-}
-
-fn is_worked_out(count: Int) -> Bool {
-  since = checkpoint()
-  expect window_at(count).status() == 200
-  since.was_logged("working out a window")
 }
 
 test "an answer is kept until a reading lands in its own window" {
@@ -479,12 +386,6 @@ test "whatever fails, the answer is the one for the readings that were saved" {
   })
 }
 
-fn changes_after(revision: Str) -> Reply { grower().get("/changes?after={revision}") }
-
-fn starts_in(changes: Reply) -> List<Text> {
-  List.filled_by(changes.int_at("windows.size"), i => changes.text_at("windows.{i}.start"))
-}
-
 test "a dashboard is told which window a late reading changed, and can then read the new answer" {
   with_server(() => {
     set_up_leader()
@@ -567,13 +468,6 @@ test "when sensors post at once, a dashboard ends up with each window's last rev
   })
 }
 
-fn export(first: Str, second: Str, from: Int, to: Int) -> Reply {
-  grower().get("/neighbors/{first}/{second}/lags.csv?from={minute(from)}&to={minute(to)}")
-}
-
-// The sheet's rows, without the quotes that the writer may put around any cell.
-fn rows_of(sheet: Reply) -> List<Text> { csv.rows(sheet.body, ',').map(row => row.join(",")) }
-
 test "a pair's lags are exported with a row for each window, in the order that the pair is named" {
   with_server(() => {
     set_up_leader()
@@ -602,26 +496,6 @@ test "an export is refused for zones that aren't neighbors, or a bad range" {
     expect export("a", "b", 12, 0).text_at("error") == "bad_range"
     expect export("a", "b", 0, 12 * 3_000 + 1).text_at("error") == "too_many_windows"
   })
-}
-
-// The same damp spell, at three times in a window of ten minutes.
-const spell_0: List<Int> = [60, 60, 85, 75, 62, 60, 60, 60, 60, 60]
-const spell_1: List<Int> = [60, 60, 60, 85, 75, 62, 60, 60, 60, 60]
-const spell_2: List<Int> = [60, 60, 60, 60, 85, 75, 62, 60, 60, 60]
-
-// The day's swing in two zones, with a little noise.
-const swing: List<Int> = [60, 62, 64, 66, 68, 70, 72, 74, 76, 79]
-const noisy_swing: List<Int> = [61, 62, 64, 67, 69, 70, 73, 74, 77, 78]
-
-// Makes windows of ten minutes, in which a and b are neighbors.
-fn set_up_pair() {
-  retune(`{"window_steps":10,"max_lag_steps":2,"min_overlap_steps":4}`)
-  connect("a", "b")
-}
-
-fn post_pair(first_minute: Int, a: [Int], b: [Int]) {
-  expect post_series("a", first_minute, a).status() == 200
-  expect post_series("b", first_minute, b).status() == 200
 }
 
 test "a damp spell is a clear lead, and names its source unless a neighbor keeps step" {
@@ -793,26 +667,6 @@ test "no cycle that fits within the limit names a source" (cycle: Cycle, delay: 
   })
 }
 
-fn report(from: Int, to: Int) -> Reply {
-  grower().get("/sources?from={minute(from)}&to={minute(to)}")
-}
-
-// The items of a list in a reply, each as these fields with spaces between.
-fn items_of(reply: Reply, list: Str, fields: [Str]) -> List<Text> {
-  List.filled_by(reply.int_at("{list}.size"), i => {
-    fields.map(field => reply.json_at("{list}.{i}.{field}").replace(`"`, "")).join(" ")
-  })
-}
-
-fn zones_in(reply: Reply) -> List<Text> {
-  items_of(reply, "zones", ["zone", "source_windows", "led_windows"])
-}
-
-fn pairs_in(reply: Reply) -> List<Text> {
-  fields = ["first", "second", "first_led", "second_led", "unjudged", "typical_lag_seconds"]
-  items_of(reply, "pairs", fields)
-}
-
 // Zone a leads b in four windows and follows it in one, and the sixth only has the day's swing.
 // Zone c is silent.
 fn set_up_hour() {
@@ -952,24 +806,6 @@ test "a report has at most 3,000 windows, and 15,000 windows times pairs" {
   })
 }
 
-fn put_clock(zone: Str, name: Str, body: Str) -> Reply {
-  grower().put("/zones/{zone}/sensors/{name}/clock", body)
-}
-
-fn put_offset(zone: Str, name: Str, seconds: Int) -> Reply {
-  put_clock(zone, name, json.object().put("offset_seconds", seconds).finish())
-}
-
-fn set_offset(zone: Str, name: Str, seconds: Int) {
-  expect put_offset(zone, name, seconds).status() == 204
-}
-
-fn listed_clocks() -> List<Text> {
-  items_of(grower().get("/clocks"), "clocks", ["zone", "sensor", "offset_seconds"])
-}
-
-fn last_revision() -> Text { grower().get("/changes").json_at("revision") }
-
 test "offsets are listed by zone and then sensor, replace earlier ones, and survive a crash" {
   with_server(() => {
     expect grower().get("/clocks").body == `{"clocks":[]}`
@@ -1009,8 +845,6 @@ test "a dashboard is told of a new offset, and not of one that a sensor already 
 }
 
 // Zone a's damp spell starts at 09:02, and b's seems to start at 09:01.
-const spell: List<Int> = [60, 60, 85, 75, 62, 60]
-
 fn post_spells(minutes_later: Int = 0) {
   expect post_series("a", minutes_later + 2, spell).status() == 200
   expect post_series("b", minutes_later + 1, spell).status() == 200
@@ -1225,10 +1059,6 @@ test "whatever fails, the answer is the one for the offset that was saved" {
     expect verdict() == if is_saved { a_leads } else { b_leads }
   })
 }
-
-fn ignored_path(zone: Str, name: Str) -> Text { "/zones/{zone}/sensors/{name}/ignored" }
-fn put_ignored(zone: Str, name: Str) -> Reply { grower().put(ignored_path(zone, name), "") }
-fn ignore(zone: Str, name: Str) { expect put_ignored(zone, name).status() == 204 }
 
 fn bring_back(zone: Str, name: Str) {
   expect grower().delete(ignored_path(zone, name)).status() == 204
