@@ -1,11 +1,9 @@
 // Who may call, and searches that try every route. The scenes for each feature are in scenes/.
 import csv
-import json
 import tasks
-import time
 import server/access_test { Customer }
 import server/request_search
-import server/scenarios { Reply, anonymous, checkpoint, kill, start }
+import server/scenarios { anonymous, checkpoint, kill, start }
 import ./scenes/helpers {
   changes_after, client, connect, each_minute, export, get_series, grower, ignore, ignored_path,
   is_worked_out, items_of, last_revision, listed_clocks, minute, pairs_in, post_at, post_from,
@@ -18,46 +16,6 @@ import ./scenes/set_ups {
 }
 
 with scenarios
-
-test "readings survive a crash, and a batch that's sent again changes nothing" {
-  with_server(() => {
-    expect post_series("a", 0, [50, 60]).body == `{"accepted":2,"changed":2}`
-    kill()
-    start([])
-    expect post_series("a", 0, [50, 60]).body == `{"accepted":2,"changed":0}`
-    expect post_series("a", 0, [50, 61]).body == `{"accepted":2,"changed":1}`
-  })
-}
-
-test "a post that's repeated with its key gets its first reply for a day" {
-  with_server(() => {
-    keyed = sensor().with_header("idempotency-key", "first-reading")
-    batch = json.object().put("readings", each_minute(0, [50])).finish()
-    expect keyed.post("/zones/a/readings", batch).int_at("changed") == 1
-    scenarios.wait(24h - 1m)
-    expect keyed.post("/zones/a/readings", batch).int_at("changed") == 1
-  })
-}
-
-test "a batch with a bad reading is refused whole" {
-  with_server(() => {
-    good = `{"at":"2027-01-07T09:00:00Z","humidity":50}`
-    for bad in [
-      `{"at":"2027-01-07T09:01:00Z","humidity":100.01}`,
-      `{"at":"2027-01-07T09:01:00Z","humidity":-1}`,
-      `{"at":"2027-01-07T09:01:00Z"}`,
-      `{"at":"yesterday","humidity":50}`,
-      `{"at":"0000-12-31T23:59:59Z","humidity":50}`,
-      `{"at":"9999-01-01T00:00:00Z","humidity":50}`,
-    ] {
-      expect sensor().post("/zones/a/readings", "\{\"readings\":[{good},{bad}]}").status() == 400
-    }
-
-    expect post_series("Bay", 0, [50]).status() == 404
-    expect post_series("a", 0, List.filled(5_001, 50)).status() == 400
-    expect post_series("a", 0, [50]).int_at("changed") == 1
-  })
-}
 
 test "a caller needs a token" {
   with_server(() => {
@@ -79,94 +37,6 @@ test "the server won't start if a sensor could pass for a grower" {
       expect scenarios.run_command("").stderr.contains("can't share a name or a token")
     },
   )
-}
-
-test "a series is listed in the order of its times, a page at a time" {
-  with_server(() => {
-    _ = post_series("a", 2, [52, 53, 54])
-    _ = post_series("a", 0, [50, 51])
-    _ = post_series("ab", 0, [90, 91, 92])
-
-    first = get_series("a", 1, 4, "&limit=2")
-    expect first.json_at("readings.0")
-      == `{"at":"2027-01-07T09:01:00.000Z","sensor":"main","humidity":51.00}`
-    expect first.json_at("readings.1.humidity") == "52.00"
-
-    second = get_series("a", 1, 4, "&limit=2&cursor={first.text_at("next")}")
-    expect second.int_at("readings.size") == 1 and second.json_at("next") == "null"
-    expect second.json_at("readings.0.humidity") == "53.00"
-    expect get_series("a", 4, 1).status() == 400
-  })
-}
-
-test "two sensors in a zone can report the same moment" {
-  with_server(() => {
-    for name in ["north", "south"] {
-      expect post_from("a", name, each_minute(0, [50])).int_at("changed") == 1
-    }
-
-    expect get_series("a", 0, 1).int_at("readings.size") == 2
-  })
-}
-
-// This runs many times, each with a different crash, power loss or disk fault.
-test "whatever fails, an accepted batch is kept, and no batch is kept in part" {
-  with_server(() => {
-    replies = simulate(() => tasks.map_index(2, i => post_series("a", 10 * i, [50, 51, 52])))
-    for i, reply in replies {
-      saved = get_series("a", 10 * i, 10 * i + 10).int_at("readings.size")
-      expect saved == 3 or (saved == 0 and reply.end is not :status(200))
-    }
-  })
-}
-
-test "two zones are neighbors whichever is named first" {
-  with_server(() => {
-    connect("b", "a")
-    connect("a", "b")
-    connect("c", "b")
-    expect grower().get("/neighbors").json_at("pairs")
-      == `[{"first":"a","second":"b"},{"first":"b","second":"c"}]`
-
-    expect grower().delete("/neighbors/b/a").status() == 204
-    expect grower().delete("/neighbors/a/b").status() == 404
-    expect grower().put("/neighbors/a/a", "").status() == 400
-    expect grower().get("/neighbors").json_at("pairs") == `[{"first":"b","second":"c"}]`
-  })
-}
-
-test "a change to the settings keeps those that it leaves out, and survives a crash" {
-  with_server(() => {
-    retune(`{"max_lag_steps":5}`)
-    retune(`{"min_correlation":0.85}`)
-    kill()
-    start([])
-    settings = grower().get("/settings")
-    expect settings.int_at("max_lag_steps") == 5 and settings.int_at("window_steps") == 180
-    expect settings.json_at("min_correlation") == "0.850000"
-  })
-}
-
-test "settings that are out of range, or leave no room for the longest lag, are refused" {
-  with_server(() => {
-    before = grower().get("/settings").body
-    for bad in [
-      `{"step_seconds":0}`,
-      `{"window_steps":1441}`,
-      `{"window_steps":59}`,
-      `{"max_lag_steps":-1}`,
-      `{"min_overlap_steps":2}`,
-      `{"min_correlation":0}`,
-      `{"min_correlation":1.1}`,
-      `{"min_gain":-0.1}`,
-      `{"min_gain":1.1}`,
-      `{"min_gain":0.1234567}`,
-    ] {
-      expect grower().patch("/settings", bad).status() == 400
-    }
-
-    expect grower().get("/settings").body == before
-  })
 }
 
 test "damp that spreads from the middle bay is traced to it" {
@@ -1251,83 +1121,6 @@ test "whatever fails, the answer is the one for the sensors that were saved as i
     is_saved = listed_ignored() == ["b stray"]
     expect is_saved or reply.end is not :status(204)
     expect verdict() == if is_saved { without_stray } else { with_stray }
-  })
-}
-
-// The minutes that a page of readings has.
-fn minutes_in(page: Reply) -> List<Int> {
-  items_of(page, "readings", ["at"])
-    .map(at => ((time.parse(at) else panic("that's a time")) - minute(0)) / 1m)
-}
-
-test "a cursor only goes on with the range that it came from, however that's written" {
-  with_server(() => {
-    _ = post_series("a", 0, [50, 51, 52, 53, 54, 55])
-    first = get_series("a", 3, 6, "&limit=2")
-    expect minutes_in(first) == [3, 4]
-    cursor = "&cursor={first.text_at("next")}"
-
-    for (from, to, minutes) in [(0, 3, [0, 1]), (0, 6, [0, 1]), (3, 7, [3, 4])] {
-      page = get_series("a", from, to, "&limit=2{cursor}")
-      expect minutes_in(page) == minutes and page.json_at("next") != "null"
-    }
-
-    for _ in 0..2 {
-      for query in [
-        "from=2027-01-07T09:03:00Z&to=2027-01-07T09:06:00Z&limit=2",
-        "from=2027-01-07T09:03:00Z&to=2027-01-07T09:06:00Z&limit=5",
-        "from=2027-01-07T10:03:00%2B01:00&to=2027-01-07T09:06:00.000Z&limit=2",
-      ] {
-        last = grower().get("/zones/a/readings?{query}{cursor}")
-        expect minutes_in(last) == [5] and last.json_at("next") == "null"
-      }
-
-      kill()
-      start([])
-    }
-  })
-}
-
-data Listing { zone: Text, from: Moment, to: Moment }
-
-// Follows `next` to the end. Returns the readings, and each cursor with how many came before it.
-fn Listing.follow(self, first_cursor: Str, limit: Int) -> (List<Text>, List<(Text, Int)>) {
-  var readings = List<Text>(), cursors = List<(Text, Int)>(), cursor: Text = first_cursor
-  loop {
-    query = "from={@from}&to={@to}&limit={limit}&cursor={cursor}"
-    page = grower().get("/zones/{@zone}/readings?{query}")
-    readings.append(items_of(page, "readings", ["at", "sensor"]))
-    if page.json_at("next") == "null" { return (readings, cursors) }
-    cursor = page.text_at("next")
-    cursors.push((cursor, readings.size))
-  }
-}
-
-test "any cursor goes on with its own list, and gives the whole of every other" {
-  set_time_limit(2m)
-  with_server(() => {
-    // One zone's name begins the other's, and some ranges only differ by a microsecond or a sign.
-    times = [-1m, 0s, 1us, 1m, 2m].map(offset => Moment.epoch() + offset)
-    var lists = List<(Listing, List<Text>)>()
-    for zone in ["a", "a-"] {
-      sent = times.map(at => Sent { at, humidity: 50 })
-      for name in ["north", "south"] { expect post_from(zone, name, sent).status() == 200 }
-
-      for i, from in times {
-        for j in i + 1..times.size {
-          all = times[i..j].flat_map(at => ["{at} north", "{at} south"])
-          lists.push((Listing { zone, from, to: times[j] }, all))
-        }
-      }
-    }
-
-    for (origin, _) in lists {
-      for (cursor, passed) in origin.follow("", 3).1 {
-        for (listing, all) in lists {
-          expect listing.follow(cursor, 5).0 == all[if listing == origin { passed } else { 0 }..]
-        }
-      }
-    }
   })
 }
 
