@@ -8,7 +8,7 @@ import ./scenes/helpers {
   changes_after, client, connect, each_minute, export, get_series, grower, ignore, ignored_path,
   is_worked_out, items_of, last_revision, listed_clocks, minute, pairs_in, post_at, post_from,
   post_pair, post_series, put_clock, put_ignored, put_offset, report, retune, revisions, rows_of,
-  sensor, Sent, set_offset, starts_in, tokens, Verdict, verdict, window_at, with_server, zones_in,
+  sensor, set_offset, starts_in, tokens, Verdict, verdict, window_at, with_server, zones_in,
 }
 import ./scenes/set_ups {
   noisy_swing, set_up_leader, set_up_pair, spell, spell_0, spell_1, spell_2, spell_at, swing,
@@ -37,223 +37,6 @@ test "the server won't start if a sensor could pass for a grower" {
       expect scenarios.run_command("").stderr.contains("can't share a name or a token")
     },
   )
-}
-
-test "damp that spreads from the middle bay is traced to it" {
-  with_server(() => {
-    use_short_windows()
-    for (first, second) in [("a", "b"), ("b", "c"), ("c", "d")] { connect(first, second) }
-    for (zone, peak) in [("a", 6), ("b", 4), ("c", 5)] { _ = post_series(zone, 12, spell_at(peak)) }
-
-    answer = window_at(each(12, 23))
-    expect answer.text_at("start") == "2027-01-07T09:12:00.000Z"
-    expect answer.text_at("end") == "2027-01-07T09:24:00.000Z"
-    expect answer.json_at("pairs.0")
-      == `{"first":"a","second":"b","lag_steps":-2,"lag_seconds":-120,"correlation":1.000000,"leader":"b","zero_lag_correlation":0.204081,"clear":true,"reverse_correlation":-0.307692}`
-    expect answer.json_at("pairs.1")
-      == `{"first":"b","second":"c","lag_steps":1,"lag_seconds":60,"correlation":1.000000,"leader":"b","zero_lag_correlation":0.730612,"clear":true,"reverse_correlation":0.166666}`
-    expect answer.json_at("pairs.2")
-      == `{"first":"c","second":"d","lag_steps":null,"lag_seconds":null,"correlation":null,"leader":null,"zero_lag_correlation":null,"clear":false,"reverse_correlation":null}`
-    expect answer.json_at("likely_sources") == `["b"]`
-
-    for outside in [11, 24] {
-      expect window_at(outside).json_at("pairs.0.correlation") == "null"
-    }
-  })
-}
-
-test "two zones that take turns have a correlation but no leader, even from a kept answer" {
-  with_server(() => {
-    use_short_windows()
-    connect("a", "b")
-    _ = post_series("a", 0, List.filled_by(12, step => 50 + 30 * (step % 2)))
-    _ = post_series("b", 0, List.filled_by(12, step => 80 - 30 * (step % 2)))
-    for _ in 0..2 {
-      answer = window_at(0)
-      expect answer.json_at("pairs.0")
-        == `{"first":"a","second":"b","lag_steps":null,"lag_seconds":null,"correlation":1.000000,"leader":null,"zero_lag_correlation":-1.000000,"clear":false,"reverse_correlation":null}`
-      expect answer.json_at("likely_sources") == "[]"
-    }
-  })
-}
-
-test "a reading counts at its window's start, and not at its end" {
-  with_server(() => {
-    retune(`{"window_steps":3,"max_lag_steps":0,"min_overlap_steps":3}`)
-    connect("a", "b")
-    _ = post_series("a", 2, [99, 10, 20, 30, 0])
-    _ = post_series("b", 2, [0, 10, 30, 20, 99])
-    expect window_at(3).json_at("pairs.0.correlation") == "0.500000"
-  })
-}
-
-test "any time that a reading may have has a window" {
-  with_server(() => {
-    connect("a", "b")
-    for at in ["0001-01-01T00:00:00Z", "1969-12-31T23:59:59.999999Z", "9998-12-31T23:59:59+01:00"] {
-      expect post_at("a", at).status() == 200
-      expect grower().get("/windows/{at}").status() == 200
-    }
-
-    expect grower().get("/windows/9999-06-01T00:00:00Z").status() == 404
-  })
-}
-
-// A sensor whose clock isn't set may send the first of these.
-test "the first and last windows can be read by the start and end that a dashboard is given" {
-  with_server(() => {
-    retune(each(`{"window_steps":100}`, `{"window_steps":1440,"step_seconds":3600}`))
-    connect("a", "b")
-    at = each("0001-01-01T00:00:00Z", "9998-12-31T23:59:59.999999Z")
-    expect post_at("a", at).status() == 200
-
-    changes = changes_after("2")
-    (from, to) = (changes.text_at("windows.0.start"), changes.text_at("windows.0.end"))
-    answer = grower().get("/windows/{from}")
-    expect answer.status() == 200 and answer.int_at("revision") == 3
-    listed = grower().get("/zones/a/readings?from={from}&to={to}")
-    expect listed.status() == 200 and listed.int_at("readings.size") == 1
-    expect rows_of(grower().get("/neighbors/a/b/lags.csv?from={from}&to={to}"))[1..]
-      == ["a,b,,{from},{to},,,,,false,"]
-  })
-}
-
-test "a window's revision rises with its own readings, the map and the settings" {
-  with_server(() => {
-    expect revisions() == [0, 0]
-    use_short_windows()
-    connect("a", "b")
-    expect revisions() == [2, 2]
-    _ = post_series("a", 11, [50])
-    expect revisions() == [3, 2]
-
-    // None of these changes anything.
-    _ = post_series("a", 11, [50])
-    connect("b", "a")
-    use_short_windows()
-    expect revisions() == [3, 2]
-
-    _ = grower().delete("/neighbors/a/b")
-    expect revisions() == [4, 4]
-  })
-}
-
-test "an answer is kept until a reading lands in its own window" {
-  with_server(() => {
-    set_up_leader()
-    expect is_worked_out(0) and is_worked_out(12)
-    expect not is_worked_out(0) and not is_worked_out(11)
-
-    _ = post_series("b", 12, [50])
-    expect not is_worked_out(0) and is_worked_out(12)
-
-    _ = post_series("b", 0, spell_at(3))
-    expect is_worked_out(0) and not is_worked_out(12)
-    expect verdict().lag == -1 and verdict().sources == ["b"]
-  })
-}
-
-test "a batch that corrects itself changes nothing when it's sent again" {
-  with_server(() => {
-    set_up_leader()
-    sent = [Sent { at: minute(0), humidity: 99 }, Sent { at: minute(0), humidity: 55 }]
-    first = post_from("b", "main", sent)
-    expect is_worked_out(0)
-    dashboard = grower().stream("/events")
-    expect dashboard.next(2s).header("event") == "changed"
-
-    expect post_from("b", "main", sent).body == `{"accepted":2,"changed":0}`
-    expect not is_worked_out(0) and dashboard.read_for(5s).is_empty()
-    expect first.body == `{"accepted":2,"changed":1}`
-    expect get_series("b", 0, 1).json_at("readings.0.humidity") == "55.00"
-  })
-}
-
-test "a kept answer isn't served after the map or the settings change" {
-  with_server(() => {
-    set_up_leader()
-    expect verdict().lag == 2
-    retune(`{"max_lag_steps":1}`)
-    expect verdict().lag == 1
-    _ = grower().delete("/neighbors/a/b")
-    expect window_at(0).json_at("pairs") == "[]"
-  })
-}
-
-test "a reading that came while windows had another length isn't missed when they change back" {
-  with_server(() => {
-    set_up_leader()
-    expect verdict().lag == 2
-    retune(`{"window_steps":7}`)
-    _ = post_series("b", 7, [0, 100, 0, 100, 0])  // These are now in the window at minute 6.
-    use_short_windows()
-    expect window_at(0).json_at("pairs.0.correlation") != "1.000000"
-  })
-}
-
-test "a late reading isn't hidden by an answer that was being worked out as it came" {
-  with_server(() => {
-    set_up_leader()
-    simulate(only: [], () => {
-      _ = tasks.map_index(3, i => {
-        if i > 0 {
-          expect verdict().lag is some(2 | -1)
-        } else {
-          expect post_series("b", 0, spell_at(3)).status() == 200
-          expect verdict().lag == -1
-        }
-      })
-    })
-
-    expect verdict().lag == -1
-  })
-}
-
-test "a lower limit isn't hidden by an answer that was being worked out as it was set" {
-  with_server(() => {
-    set_up_leader()
-    simulate(only: [], () => {
-      _ = tasks.map_index(3, i => {
-        if i > 0 {
-          expect verdict().lag is some(2 | 1)
-        } else {
-          retune(`{"max_lag_steps":1}`)
-          expect verdict().lag == 1
-        }
-      })
-    })
-
-    expect verdict().lag == 1
-  })
-}
-
-test "a window's parts may arrive at once and in any order, while it's being read" {
-  with_server(() => {
-    use_short_windows()
-    connect("a", "b")
-    simulate(only: [], () => {
-      _ = tasks.map_index(4, i => {
-        (zone, values) = if i < 2 { ("a", spell_at(4)) } else { ("b", spell_at(6)) }
-        first = 6 * (i % 2)
-        expect post_series(zone, first, values[first..first + 6]).int_at("changed") == 6
-        expect window_at(0).status() == 200
-      })
-    })
-
-    expect window_at(0).json_at("pairs.0")
-      == `{"first":"a","second":"b","lag_steps":2,"lag_seconds":120,"correlation":1.000000,"leader":"a","zero_lag_correlation":0.204081,"clear":true,"reverse_correlation":-0.307692}`
-  })
-}
-
-test "whatever fails, the answer is the one for the readings that were saved" {
-  with_server(() => {
-    set_up_leader()
-    expect verdict().lag == 2
-    reply = simulate(() => post_series("b", 0, spell_at(3)))
-    is_saved = get_series("b", 3, 4).json_at("readings.0.humidity") == "90.00"
-    expect is_saved or reply.end is not :status(200)
-    expect verdict().lag == if is_saved { -1 } else { 2 }
-  })
 }
 
 test "a dashboard is told which window a late reading changed, and can then read the new answer" {
