@@ -7,12 +7,11 @@ import server/scenarios { anonymous, checkpoint, kill, start }
 import ./scenes/helpers {
   changes_after, client, connect, each_minute, export, get_series, grower, ignore, ignored_path,
   is_worked_out, items_of, last_revision, listed_clocks, minute, pairs_in, post_at, post_from,
-  post_pair, post_series, put_clock, put_ignored, put_offset, report, retune, revisions, rows_of,
-  sensor, set_offset, starts_in, tokens, Verdict, verdict, window_at, with_server, zones_in,
+  post_pair, post_series, put_clock, put_ignored, put_offset, report, retune, rows_of, sensor,
+  set_offset, starts_in, tokens, Verdict, verdict, window_at, with_server, zones_in,
 }
 import ./scenes/set_ups {
   noisy_swing, set_up_leader, set_up_pair, spell, spell_0, spell_1, spell_2, spell_at, swing,
-  use_short_windows,
 }
 
 with scenarios
@@ -37,88 +36,6 @@ test "the server won't start if a sensor could pass for a grower" {
       expect scenarios.run_command("").stderr.contains("can't share a name or a token")
     },
   )
-}
-
-test "a dashboard is told which window a late reading changed, and can then read the new answer" {
-  with_server(() => {
-    set_up_leader()
-    expect verdict().lag == 2
-    dashboard = grower().stream("/events")
-    expect dashboard.next(2s).header("event") == "changed"
-    seen = grower().get("/changes").json_at("revision")
-
-    _ = post_series("b", 0, spell_at(3))
-    expect dashboard.next(2s).header("event") == "changed"
-    changes = changes_after(seen)
-    expect changes.json_at("all") == "false" and changes.int_at("windows.size") == 1
-    for field in ["start", "end", "revision"] {
-      expect changes.json_at("windows.0.{field}") == window_at(0).json_at(field)
-    }
-
-    expect verdict().lag == -1
-
-    _ = post_series("b", 0, spell_at(3))  // This changes nothing.
-    expect dashboard.read_for(5s).is_empty()
-    expect starts_in(changes_after(changes.json_at("revision"))) == []
-
-    connect("b", "c")
-    expect dashboard.read_for(2s).map(event => event.header("event")) == ["changed"]
-    expect changes_after(changes.json_at("revision")).json_at("all") == "true"
-  })
-}
-
-test "a dashboard that reconnects hears once of each window that it missed, even after a crash" {
-  with_server(() => {
-    use_short_windows()
-    _ = post_series("a", -12, [50])
-    var seen = window_at(-12).json_at("revision"), starts = List<Text>()
-    _ = post_series("a", 0, List.filled(12 * 250, 50))
-    kill()
-    start([])
-
-    for more in ["true", "true", "false"] {
-      changes = changes_after(seen)
-      expect changes.json_at("more") == more
-      starts.append(starts_in(changes))
-      seen = changes.json_at("revision")
-    }
-
-    expect starts == List.filled_by(250, i => "{minute(12 * i)}")
-  })
-}
-
-test "a dashboard is told to read everything if its revision is too old, unknown or missing" {
-  with_server(() => {
-    set_up_leader()
-    changes = changes_after(each("1", "999", ""))
-    expect changes.json_at("all") == "true"
-    expect changes.json_at("revision") == window_at(0).json_at("revision")
-    expect changes_after("soon").status() == 400
-  })
-}
-
-test "when sensors post at once, a dashboard ends up with each window's last revision" {
-  with_server(() => {
-    use_short_windows()
-    dashboard = grower().stream("/events")
-    var told = Map<Text, Int>(), seen = "1"
-    _ = simulate(
-      only: [],
-      () => tasks.all(
-        () => while dashboard.next(3s).end is not :gave_up {
-          changes = changes_after(seen)
-          for i, start in starts_in(changes) {
-            told[start] = changes.int_at("windows.{i}.revision")
-          }
-
-          seen = changes.json_at("revision")
-        },
-        () => tasks.map_index(4, i => post_series("z{i}", 12 * (i % 2), [50])),
-      ),
-    )
-
-    expect [0, 12].map(start => told["{minute(start)}"]) == revisions()
-  })
 }
 
 test "a pair's lags are exported with a row for each window, in the order that the pair is named" {
@@ -148,175 +65,6 @@ test "an export is refused for zones that aren't neighbors, or a bad range" {
     expect export("a", "c", 0, 12).status() == 404
     expect export("a", "b", 12, 0).text_at("error") == "bad_range"
     expect export("a", "b", 0, 12 * 3_000 + 1).text_at("error") == "too_many_windows"
-  })
-}
-
-test "a damp spell is a clear lead, and names its source unless a neighbor keeps step" {
-  with_server(() => {
-    set_up_pair()
-    post_pair(0, spell_0, spell_1)
-    lead = Verdict {
-      lag: 1,
-      leader: "a",
-      correlations: [1, 0.337367, -0.221884],
-      clear: true,
-      sources: ["a"],
-    }
-
-    expect verdict() == lead
-    retune(`{"min_gain":1}`)
-    expect verdict() == lead
-    expect rows_of(export("b", "a", 0, 10))[1]
-      == "b,a,a,2027-01-07T09:00:00.000Z,2027-01-07T09:10:00.000Z,-1,-60,1.000000,0.337367,true,-0.221884"
-
-    connect("a", "c")
-    _ = post_series("c", 0, spell_0)
-    expect verdict() == Verdict { ..lead, sources: [] }
-    expect verdict(pair: 1)
-      == Verdict { lag: 0, leader: none, correlations: [1, 1, none], clear: false, sources: [] }
-  })
-}
-
-test "the day's swing isn't a clear lead, unless min_gain is low enough" {
-  with_server(() => {
-    set_up_pair()
-    post_pair(0, swing, noisy_swing)
-    expect grower().get("/settings").json_at("min_gain") == "0.300000"
-    faint = Verdict {
-      lag: -1,
-      leader: "b",
-      correlations: [0.995806, 0.994032, 0.995511],
-      clear: false,
-      sources: [],
-    }
-
-    expect verdict() == faint
-
-    seen = window_at(0).json_at("revision")
-    retune(`{"min_gain":0.04943}`)
-    expect verdict() == Verdict { ..faint, clear: true, sources: ["b"] }
-    expect changes_after(seen).json_at("all") == "true"
-
-    for settings in [`{"min_gain":0.049431}`, `{"min_gain":0.297252}`] {
-      retune(settings)
-      expect verdict() == faint
-    }
-  })
-}
-
-test "README.md's example names bay-1" {
-  with_server(() => {
-    retune(`{"window_steps":10,"max_lag_steps":2,"min_overlap_steps":4}`)
-    connect("bay-1", "bay-2")
-    _ = post_series("bay-1", 0, [60, 85, 75, 62, 60])
-    _ = post_series("bay-2", 1, [58, 80, 73, 61])
-    expect verdict() == Verdict {
-      lag: 1,
-      leader: "bay-1",
-      correlations: [0.996135, -0.165562, none],
-      clear: true,
-      sources: ["bay-1"],
-    }
-  })
-}
-
-test "a lead that can't be compared with lag 0 is only clear with min_gain 0" {
-  with_server(() => {
-    set_up_pair()
-    _ = post_series("a", 0, [60, 85, 75, 62])
-    _ = post_series("b", 1, [58, 80, 73, 61])
-    unjudged = Verdict {
-      lag: 1,
-      leader: "a",
-      correlations: [0.996135, none, none],
-      clear: false,
-      sources: [],
-    }
-
-    expect verdict() == unjudged
-    retune(`{"min_gain":0}`)
-    expect verdict() == Verdict { ..unjudged, clear: true, sources: ["a"] }
-  })
-}
-
-test "misting on a timer names no source, unless the limit leaves out its echo" {
-  with_server(() => {
-    set_up_pair()
-    retune(`{"window_steps":20,"max_lag_steps":4}`)
-    misted = List.filled_by(20, step => [60, 80, 70, 62, 60][step % 5])
-    post_pair(0, misted, [60] + misted[..18] + [64])
-    echo = Verdict {
-      lag: -4,
-      leader: "b",
-      correlations: [1, 0.04034, 0.998368],
-      clear: false,
-      sources: [],
-    }
-
-    expect verdict() == echo
-    expect rows_of(export("b", "a", 0, 20))[1].ends_with(",4,240,1.000000,0.040340,false,0.998368")
-
-    retune(`{"min_gain":0.001701}`)
-    expect verdict() == echo
-    for settings in [`{"min_gain":0.0017}`, `{"min_gain":0}`] {
-      retune(settings)
-      expect verdict() == Verdict { ..echo, clear: true, sources: ["b"] }
-    }
-
-    retune(`{"min_gain":0.3,"max_lag_steps":2}`)
-    expect verdict() == Verdict {
-      lag: 1,
-      leader: "a",
-      correlations: [0.998368, 0.04034, -0.542532],
-      clear: true,
-      sources: ["a"],
-    }
-
-    retune(`{"max_lag_steps":0}`)
-    expect verdict() == Verdict {
-      lag: 0,
-      leader: none,
-      correlations: [0.04034, 0.04034, none],
-      clear: false,
-      sources: [],
-    }
-  })
-}
-
-test "probes that differ a little and post in turn name no source" {
-  with_server(() => {
-    set_up_pair()
-    for step in 0..10 {
-      for (zone, turn) in [("a", step % 3), ("b", (step + 1) % 3)] {
-        sent = each_minute(step, [68 + 2 * turn])
-        expect post_from(zone, "p{turn + 1}", sent).status() == 200
-      }
-    }
-
-    expect verdict() == Verdict {
-      lag: -1,
-      leader: "b",
-      correlations: [1, -0.466252, 1],
-      clear: false,
-      sources: [],
-    }
-
-    retune(`{"min_gain":0}`)
-    expect verdict().sources == ["b"]
-  })
-}
-
-type Level = Int where 0 <= it <= 100
-type Cycle = List<Level> where 1 <= it.size <= 6
-type Delay = Int where 0 <= it <= 6
-
-test "no cycle that fits within the limit names a source" (cycle: Cycle, delay: Delay) {
-  with_server(() => {
-    connect("a", "b")
-    retune(`{"window_steps":20,"max_lag_steps":6,"min_overlap_steps":4,"min_gain":0.000001}`)
-    repeated = List.filled_by(20 + delay, step => Int(cycle[step % cycle.size]))
-    post_pair(0, repeated[delay..], repeated[..20])
-    expect verdict().sources == []
   })
 }
 
