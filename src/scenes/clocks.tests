@@ -7,7 +7,7 @@ import ./helpers {
   last_revision, listed_clocks, pairs_in, post_at, post_from, post_series, put_clock, put_offset,
   report, retune, sensor, set_offset, starts_in, Verdict, verdict, window_at, with_server, zones_in,
 }
-import ./set_ups { set_up_pair, spell }
+import ./set_ups { set_up_pair, spell, use_ten_minute_windows }
 
 with scenarios
 
@@ -87,6 +87,16 @@ test "an offset is a whole number of seconds up to an hour, and is only for grow
     for seconds in [3_600, -3_600] {
       set_offset("c", "main", seconds)
       expect listed_clocks() == ["c main {seconds}"] and verdict().lag == -1
+    }
+  })
+}
+
+test "an offset may be written with a point, but not with an exponent" {
+  with_server(() => {
+    use_ten_minute_windows()
+    for (written, status) in [("120.0", 204), ("1e2", 400)] {
+      expect put_clock("b", "main", "\{\"offset_seconds\":{written}}").status() == status
+      expect listed_clocks() == ["b main 120"]
     }
   })
 }

@@ -1,11 +1,11 @@
 // What dashboards hear from /events and /changes.
 import tasks
-import server/scenarios { kill, start }
+import server/scenarios { anonymous, kill, start }
 import ./helpers {
   changes_after, connect, grower, minute, post_series, revisions, starts_in, verdict, window_at,
   with_server,
 }
-import ./set_ups { set_up_leader, spell_at, use_short_windows }
+import ./set_ups { set_up_leader, spell_at, use_short_windows, use_ten_minute_windows }
 
 with scenarios
 
@@ -88,5 +88,18 @@ test "when sensors post at once, a dashboard ends up with each window's last rev
     )
 
     expect [0, 12].map(start => told["{minute(start)}"]) == revisions()
+  })
+}
+
+test "a grower can have 100 event streams open, and other requests still get their answers" {
+  with_server(() => {
+    use_ten_minute_windows()
+    dashboards = List.filled_by(100, _ => grower().stream("/events"))
+    for dashboard in dashboards { expect dashboard.response.status() == 200 }
+    expect grower().stream("/events").response.status() == 429
+
+    expect post_series("a", 0, [50]).status() == 200 and window_at(0).status() == 200
+    health = anonymous().get("/healthz")
+    expect health.status() == 200 and health.body == "ok"
   })
 }

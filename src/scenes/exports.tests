@@ -1,7 +1,7 @@
 // Exporting a pair's lags.
 import server/scenarios
-import ./helpers { export, post_series, rows_of, with_server }
-import ./set_ups { set_up_leader, spell_at }
+import ./helpers { connect, export, minute, post_series, rows_of, verdict, with_server }
+import ./set_ups { set_up_leader, spell, spell_at, use_ten_minute_windows }
 
 with scenarios
 
@@ -23,6 +23,22 @@ test "a pair's lags are exported with a row for each window, in the order that t
 
     _ = post_series("b", 0, spell_at(3))
     expect rows_of(export("a", "b", 0, 12))[1].ends_with(",-1,-60,1.000000,0.730612,true,0.166666")
+  })
+}
+
+test "a name that a spreadsheet would take for a number or a formula is only marked in an export" {
+  with_server(() => {
+    use_ten_minute_windows()
+    cells = [("3-4", "'3-4"), ("007", "'007"), ("-a", "'-a"), ("mar12", "mar12")]
+    expect post_series("b", 3, spell).status() == 200
+    for (zone, cell) in cells {
+      connect(zone, "b")
+      expect post_series(zone, 2, spell).status() == 200
+      expect rows_of(export(zone, "b", 0, 10))[1]
+        .starts_with("{cell},b,{cell},{minute(0)},{minute(10)},1,60,")
+    }
+
+    expect verdict().sources == ["-a", "007", "3-4", "mar12"]
   })
 }
 

@@ -6,7 +6,7 @@ import ./helpers {
   last_revision, listed_clocks, pairs_in, post_from, post_series, put_ignored, report, retune,
   rows_of, sensor, set_offset, starts_in, Verdict, verdict, window_at, with_server, zones_in,
 }
-import ./set_ups { set_up_pair, spell, spell_0 }
+import ./set_ups { set_up_pair, spell, spell_0, use_ten_minute_windows }
 
 with scenarios
 
@@ -76,6 +76,23 @@ test "a dashboard is told when a sensor is ignored or brought back, and not of a
     expect changes_after("1").json_at("all") == "true"
     expect grower().delete(ignored_path("b", "main")).status() == 404
     expect dashboard.read_for(5s).is_empty() and last_revision() == "2"
+  })
+}
+
+test "a request that's repeated with its key doesn't ignore a sensor that has been brought back" {
+  with_server(() => {
+    use_ten_minute_windows()
+    path = ignored_path("b", "stray")
+    keyed = grower().with_header("idempotency-key", "one")
+    expect keyed.put(path, "").status() == 204
+    bring_back("b", "stray")
+
+    seen = last_revision()
+    expect keyed.put(path, "").status() == 204
+    expect listed_ignored() == [] and last_revision() == seen
+
+    expect grower().with_header("idempotency-key", "two").put(path, "").status() == 204
+    expect listed_ignored() == ["b stray"]
   })
 }
 

@@ -1,12 +1,19 @@
 // Which leads are clear, and the likely sources that they name.
 import server/scenarios
 import ./helpers {
-  changes_after, connect, each_minute, export, grower, post_from, post_pair, post_series, retune,
-  rows_of, Verdict, verdict, window_at, with_server,
+  changes_after, connect, each_minute, export, grower, post_from, post_pair, post_series, report,
+  retune, rows_of, Verdict, verdict, window_at, with_server, zones_in,
 }
-import ./set_ups { noisy_swing, set_up_pair, spell_0, spell_1, swing }
+import ./set_ups { noisy_swing, set_up_pair, spell_0, spell_1, swing, use_ten_minute_windows }
 
 with scenarios
+
+// Twenty minutes' readings from a zone that's misted every five.
+const misted: List<Int> = List.filled_by(20, step => [60, 80, 70, 62, 60][step % 5])
+
+type Level = Int where 0 <= it <= 100
+type Cycle = List<Level> where 1 <= it.size <= 6
+type Delay = Int where 0 <= it <= 6
 
 test "a damp spell is a clear lead, and names its source unless a neighbor keeps step" {
   with_server(() => {
@@ -63,7 +70,7 @@ test "the day's swing isn't a clear lead, unless min_gain is low enough" {
 
 test "README.md's example names bay-1" {
   with_server(() => {
-    retune(`{"window_steps":10,"max_lag_steps":2,"min_overlap_steps":4}`)
+    use_ten_minute_windows()
     connect("bay-1", "bay-2")
     _ = post_series("bay-1", 0, [60, 85, 75, 62, 60])
     _ = post_series("bay-2", 1, [58, 80, 73, 61])
@@ -100,7 +107,6 @@ test "misting on a timer names no source, unless the limit leaves out its echo" 
   with_server(() => {
     set_up_pair()
     retune(`{"window_steps":20,"max_lag_steps":4}`)
-    misted = List.filled_by(20, step => [60, 80, 70, 62, 60][step % 5])
     post_pair(0, misted, [60] + misted[..18] + [64])
     echo = Verdict {
       lag: -4,
@@ -140,6 +146,49 @@ test "misting on a timer names no source, unless the limit leaves out its echo" 
   })
 }
 
+test "a limit that admits only the echo names the wrong source" {
+  with_server(() => {
+    set_up_pair()
+    retune(`{"window_steps":20}`)
+    post_pair(0, misted, misted[1..] + [60])  // Zone b is four minutes behind.
+    expect verdict() == Verdict {
+      lag: -1,
+      leader: "b",
+      correlations: [1, 0.050802, -0.527868],
+      clear: true,
+      sources: ["b"],
+    }
+
+    retune(`{"max_lag_steps":4}`)
+    expect verdict()
+      == Verdict { lag: -1, leader: "b", correlations: [1, 0.050802, 1], clear: false, sources: [] }
+  })
+}
+
+test "a lead that a cycle makes unclear still counts, so a middle bay can be named" {
+  with_server(() => {
+    set_up_pair()
+    connect("b", "c")
+    retune(`{"window_steps":20,"max_lag_steps":4}`)
+    post_pair(0, misted, [60] + misted[..18] + [64])
+    expect post_series("c", 15, [62, 60, 60, 80, 70]).status() == 200
+    expect verdict().lag == -4 and not verdict().clear
+    expect verdict(pair: 1) == Verdict {
+      lag: 1,
+      leader: "b",
+      correlations: [1, 0.076735, -0.42216],
+      clear: true,
+      sources: ["b"],
+    }
+
+    expect zones_in(report(0, 20)) == ["b 1 0", "a 0 0", "c 0 1"]
+
+    retune(`{"max_lag_steps":2}`)
+    for pair in 0..2 { expect verdict(pair).lag == 1 and verdict(pair).clear }
+    expect verdict().sources == ["a"]
+  })
+}
+
 test "probes that differ a little and post in turn name no source" {
   with_server(() => {
     set_up_pair()
@@ -162,10 +211,6 @@ test "probes that differ a little and post in turn name no source" {
     expect verdict().sources == ["b"]
   })
 }
-
-type Level = Int where 0 <= it <= 100
-type Cycle = List<Level> where 1 <= it.size <= 6
-type Delay = Int where 0 <= it <= 6
 
 test "no cycle that fits within the limit names a source" (cycle: Cycle, delay: Delay) {
   with_server(() => {

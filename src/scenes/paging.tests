@@ -2,6 +2,7 @@
 import time
 import server/scenarios { Reply, kill, start }
 import ./helpers { get_series, grower, items_of, minute, post_from, post_series, Sent, with_server }
+import ./set_ups { use_ten_minute_windows }
 
 with scenarios
 
@@ -41,6 +42,24 @@ test "a series is listed in the order of its times, a page at a time" {
     expect second.int_at("readings.size") == 1 and second.json_at("next") == "null"
     expect second.json_at("readings.0.humidity") == "53.00"
     expect get_series("a", 4, 1).status() == 400
+  })
+}
+
+test "a page has 1,000 readings, unless it's given a limit of 1 to 5,000" {
+  with_server(() => {
+    use_ten_minute_windows()
+    day = 24 * 60
+    expect post_series("a", 0, List.filled(1_001, 50)).status() == 200
+    first = get_series("a", 0, day)
+    expect first.int_at("readings.size") == 1_000
+
+    last = get_series("a", 0, day, "&cursor={first.text_at("next")}")
+    expect items_of(last, "readings", ["at"]) == ["2027-01-08T01:40:00.000Z"]
+    expect last.json_at("next") == "null"
+
+    for (limit, status) in [(5_000, 200), (0, 400), (5_001, 400)] {
+      expect get_series("a", 0, day, "&limit={limit}").status() == status
+    }
   })
 }
 

@@ -2,7 +2,10 @@
 import json
 import tasks
 import server/scenarios { kill, start }
-import ./helpers { each_minute, get_series, post_from, post_series, sensor, with_server }
+import ./helpers {
+  each_minute, get_series, items_of, last_revision, post_from, post_series, sensor, with_server,
+}
+import ./set_ups { use_ten_minute_windows }
 
 with scenarios
 
@@ -23,6 +26,24 @@ test "two sensors in a zone can report the same moment" {
     }
 
     expect get_series("a", 0, 1).int_at("readings.size") == 2
+  })
+}
+
+test "a half is rounded to the even side, and neither that value nor an empty batch is a change" {
+  with_server(() => {
+    use_ten_minute_windows()
+    first = `{"at":"2027-01-07T09:00:00Z","humidity":50.125}`
+    second = `{"at":"2027-01-07T09:01:00Z","humidity":50.375}`
+    halves = "\{\"readings\":[{first},{second}]}"
+    expect sensor().post("/zones/a/readings", halves).status() == 200
+    expect items_of(get_series("a", 0, 2), "readings", ["humidity"]) == ["50.12", "50.38"]
+
+    seen = last_revision()
+    rounded = halves.replace("50.125", "50.12").replace("50.375", "50.38")
+    expect sensor().post("/zones/a/readings", rounded).body == `{"accepted":2,"changed":0}`
+    empty = post_series("a", 0, [])
+    expect empty.status() == 200 and empty.body == `{"accepted":0,"changed":0}`
+    expect last_revision() == seen
   })
 }
 

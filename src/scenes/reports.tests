@@ -5,7 +5,9 @@ import ./helpers {
   changes_after, connect, grower, is_worked_out, minute, pairs_in, post_pair, post_series, report,
   retune, sensor, starts_in, with_server, zones_in,
 }
-import ./set_ups { noisy_swing, set_up_pair, spell_0, spell_1, spell_2, swing }
+import ./set_ups {
+  noisy_swing, set_up_pair, spell_0, spell_1, spell_2, swing, use_ten_minute_windows,
+}
 
 with scenarios
 
@@ -140,7 +142,7 @@ test "a report has at most 3,000 windows, and 15,000 windows times pairs" {
   set_time_limit(2m)
   with_server(() => {
     (pairs, most) = each((0, 3_000), (1, 3_000), (6, 2_500))
-    retune(`{"window_steps":10,"max_lag_steps":2,"min_overlap_steps":4}`)
+    use_ten_minute_windows()
     for i in 0..pairs { connect("a", "b{i}") }
     expect report(0, 10 * most).int_at("windows") == most
     refusal = report(0, 10 * most + 1)

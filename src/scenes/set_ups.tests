@@ -19,9 +19,13 @@ pub fn set_up_leader() {
   _ = post_series("b", 0, spell_at(6))
 }
 
-// Makes windows of ten minutes, in which a and b are neighbors.
-pub fn set_up_pair() {
+// Makes windows of ten minutes, with lags of up to two.
+pub fn use_ten_minute_windows() {
   retune(`{"window_steps":10,"max_lag_steps":2,"min_overlap_steps":4}`)
+}
+
+pub fn set_up_pair() {
+  use_ten_minute_windows()
   connect("a", "b")
 }
 
