@@ -12,7 +12,7 @@ import time
 from concurrent.futures import ThreadPoolExecutor
 
 sys.path.append(str(pathlib.Path(__file__).parent.parent / "test"))
-from largest import LARGEST_BATCH, check_report, noise, post_minutes
+from support.bulk import LARGEST_BATCH, check_report, noise, post_minutes
 from support.server import Server
 
 WINDOW_STEPS = 1_440

@@ -4,8 +4,8 @@ import csv
 import itertools
 import random
 
-from largest import noise, post_minutes
-from reference import Both
+from support.both import Both
+from support.bulk import noise, post_minutes
 from support.server import Server, timestamp
 
 

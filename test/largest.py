@@ -5,24 +5,9 @@ import itertools
 import random
 from concurrent.futures import ThreadPoolExecutor
 
+from support.bulk import check_report, noise, post_minutes
 from support.model import shown
 from support.server import Server, timestamp
-
-LARGEST_BATCH = 5_000
-
-
-def post_minutes(server, zone, values, first_minute=0):
-    for at in range(0, len(values), LARGEST_BATCH):
-        readings = [
-            {"at": timestamp(60 * minute), "humidity": value}
-            for minute, value in enumerate(values[at:at + LARGEST_BATCH], first_minute + at)
-        ]
-        batch = {"sensor": "s" * 64, "readings": readings}
-        assert server.json("POST", f"/zones/{zone}/readings", batch)["changed"] == len(readings)
-
-
-def noise(count):
-    return [random.uniform(0, 100) for _ in range(count)]
 
 
 def check_series(server, zone, values, since, until):
@@ -35,24 +20,6 @@ def check_series(server, zone, values, since, until):
         cursor = page["next"]
     assert [at for at, _ in listed] == [shown(60 * minute) for minute in range(since, until)]
     assert all(abs(saved - sent) < 0.0051 for (_, saved), sent in zip(listed, values[since:]))
-
-
-def check_report(server, windows, window_steps, lags):
-    """`lags` has the steps by which each pair's first zone leads, in every window."""
-    period = f"from={timestamp(0)}&to={timestamp(60 * window_steps * windows)}"
-    report = server.json("GET", f"/sources?{period}")
-    assert report["windows"] == windows and report["consistent_sources"] == [min(lags)[0]]
-    assert report["pairs"] == [
-        {
-            "first": first,
-            "second": second,
-            "first_led": windows,
-            "second_led": 0,
-            "unjudged": 0,
-            "typical_lag_seconds": 60 * lag,
-        }
-        for (first, second), lag in sorted(lags.items())
-    ]
 
 
 def check_export(server, window_steps, lag):
@@ -95,8 +62,7 @@ def check_window(server):
             assert pair["lag_steps"] == 8 * (int(pair["second"]) - int(pair["first"])), pair
 
 
-if __name__ == "__main__":
-    random.seed(1)
-    with Server() as server:
-        check_export(server, window_steps=180, lag=30)
-        check_window(server)
+random.seed(1)
+with Server() as server:
+    check_export(server, window_steps=180, lag=30)
+    check_window(server)

@@ -3,7 +3,7 @@
 import csv
 import random
 
-from largest import noise
+from support.bulk import noise
 from support.model import Model, cell
 from support.server import Server, timestamp
 

@@ -3,7 +3,7 @@
 import math
 import random
 
-from reference import Both
+from support.both import Both
 from support.server import Server
 
 DAY, WEEK = 86_400, 7 * 86_400
