@@ -10,8 +10,7 @@ from support.server import Server, timestamp
 
 def is_clear(settings, damp):
     """For one window. So few samples of noise can fit almost as well the other way, by chance."""
-    model = Model()
-    model.settings = settings
+    model = Model(**settings)
     for zone, values in ("off", damp[1:]), ("right", damp[:-1]):
         batch = [(2 * step, round(100 * value)) for step, value in enumerate(values)]
         model.record(zone, "main", batch)
@@ -21,7 +20,7 @@ def is_clear(settings, damp):
 random.seed(1)
 with Server() as server:
     settings = {"step_seconds": 2, "window_steps": 10, "max_lag_steps": 2, "min_overlap_steps": 4}
-    settings = server.json("PATCH", "/settings", settings)
+    server.json("PATCH", "/settings", settings)
     offsets = [-3_600 + 7 * i for i in range(999)] + [3_600]
     for i, offset in enumerate(offsets):
         server.call("PUT", f"/zones/off/sensors/{i:064}/clock", {"offset_seconds": offset})

@@ -8,8 +8,7 @@ import itertools
 import math
 import random
 
-from support.both import Both
-from support.server import Server
+from support.both import run_checks
 
 
 def check_noisy_damp(both):
@@ -20,14 +19,7 @@ def check_noisy_damp(both):
         damp = math.sin((second / step - delays[zone]) / 3) if zone in delays else 0
         return round(7000 + 2000 * damp) + random.randint(-150, 150)
 
-    both.retune(
-        step_seconds=step,
-        window_steps=40,
-        max_lag_steps=6,
-        min_overlap_steps=12,
-        min_correlation=0.7,
-        min_gain=0.3,
-    )
+    both.retune(step_seconds=step, window_steps=40, max_lag_steps=6, min_overlap_steps=12)
     for first, second in "ba", "cb", "eb", "dc":
         both.toggle(first, second)
 
@@ -52,7 +44,8 @@ def check_swing_without_damp(both):
     """A week in which every zone only follows the day's swing, with the default settings."""
     since, day, zones = 10 * 86_400, 86_400, "abcde"
     until = since + 7 * day
-    both.retune(step_seconds=60, window_steps=180, max_lag_steps=30, min_overlap_steps=30)
+    for first, second in "ab", "bc", "be", "cd":
+        both.toggle(first, second)
 
     def measure(second):
         return round(7000 + 1500 * math.sin(math.tau * second / day) + random.gauss(0, 30))
@@ -96,10 +89,7 @@ def check_ties_and_settings(both):
     def toggle():
         both.toggle(*random.sample(zones, 2))
 
-    for first, second in sorted(both.model.pairs):
-        both.toggle(first, second)
     retune()
-
     for turn in range(600):
         random.choices([post, retune, toggle], [6, 1, 1])[0]()
         if turn == 300:
@@ -132,13 +122,14 @@ def check_offsets(both):
         lags = [lag for window in windows for lag in window["pairs"]]
         return [lag for lag in lags if zone not in (lag["first"], lag["second"])]
 
-    for first, second in sorted(both.model.pairs) + list(itertools.combinations(zones, 2)):
+    for first, second in itertools.combinations(zones, 2):
         both.toggle(first, second)
 
     for turn in range(300):
         if turn % 30 == 0:
             step, steps = random.choice([(1, 10), (2, 5), (1, 20), (3, 7)])
             both.retune(step_seconds=step, window_steps=steps, max_lag_steps=2, min_overlap_steps=3)
+            both.retune(min_gain=random.choice([0.3, 1]))
         post(*random.choice(clocks))
         before = answers()
 
@@ -160,10 +151,4 @@ def check_offsets(both):
     assert all(lag["correlation"] is not None for lag in answers()[3]["pairs"])
 
 
-random.seed(1)
-with Server() as server:
-    both = Both(server)
-    check_noisy_damp(both)
-    check_swing_without_damp(both)
-    check_ties_and_settings(both)
-    check_offsets(both)
+run_checks(check_noisy_damp, check_swing_without_damp, check_ties_and_settings, check_offsets)

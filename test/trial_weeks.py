@@ -3,8 +3,7 @@
 import math
 import random
 
-from support.both import Both
-from support.server import Server
+from support.both import run_checks
 
 DAY, WEEK = 86_400, 7 * 86_400
 
@@ -24,41 +23,35 @@ def misting(delay):
     return lambda second: 1800 * math.sin(math.tau * (second - delay) / 1_800)
 
 
-def count_sources(both, since):
-    zones = both.check_report(since, since + WEEK)["zones"]
+def count_sources(both):
+    zones = both.check_report(0, WEEK)["zones"]
     return {zone["zone"]: zone["source_windows"] for zone in zones}
 
 
-def check_timer(both, since):
+def check_timer(both):
     """Zone a is misted every 30 minutes, and b follows 5 minutes later."""
+    both.toggle("a", "b")
     for zone, delay in ("a", 0), ("b", 300):
-        post(both, zone, "main", range(since, since + WEEK, 60), misting(delay))
+        post(both, zone, "main", range(0, WEEK, 60), misting(delay))
 
-    assert count_sources(both, since) == {"a": 0, "b": 0}
+    assert count_sources(both) == {"a": 0, "b": 0}
     both.retune(min_gain=0)
-    assert count_sources(both, since)["b"] > 0
+    assert count_sources(both)["b"] > 0
     both.retune(min_gain=0.3, max_lag_steps=14)
-    assert count_sources(both, since) == {"a": 56, "b": 0}
-    both.retune(max_lag_steps=30)
+    assert count_sources(both) == {"a": 56, "b": 0}
 
 
-def check_probes_in_turn(both, since):
+def check_probes_in_turn(both):
     """Each zone's probes read 2 points low, true and 2 points high, and there's no damp."""
+    both.toggle("a", "b")
     for zone, turn in ("a", 0), ("b", 1):
         for probe in range(3):
-            seconds = range(since + 60 * ((probe - turn) % 3), since + WEEK, 180)
+            seconds = range(60 * ((probe - turn) % 3), WEEK, 180)
             post(both, zone, f"p{probe}", seconds, lambda _: 200 * (probe - 1))
 
-    assert count_sources(both, since) == {"a": 0, "b": 0}
+    assert count_sources(both) == {"a": 0, "b": 0}
     both.retune(min_gain=0)
-    assert sum(count_sources(both, since).values()) == 56
-    both.retune(min_gain=0.3)
+    assert sum(count_sources(both).values()) == 56
 
 
-random.seed(1)
-with Server() as server:
-    both = Both(server)
-    both.model.settings = server.json("GET", "/settings")
-    both.toggle("a", "b")
-    check_timer(both, 0)
-    check_probes_in_turn(both, WEEK)
+run_checks(check_timer, check_probes_in_turn)

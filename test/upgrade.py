@@ -3,9 +3,6 @@
 
 That build was given the settings, the pair and the readings below, and named b as a likely source.
 """
-import pathlib
-import zipfile
-
 from support.server import Server
 
 SERIES = {
@@ -35,8 +32,7 @@ def check(server, min_gain, sources):
     assert answer["likely_sources"] == sources
 
 
-zipfile.ZipFile(pathlib.Path(__file__).parent / "support/before_min_gain.zip").extractall()
-with Server() as server:
+with Server("before_min_gain.zip") as server:
     check(server, 0.3, [])
     server.json("PATCH", "/settings", {"min_gain": 0})
     server.kill_and_restart()

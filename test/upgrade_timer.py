@@ -3,9 +3,6 @@
 
 That build was given the readings of misting on a timer, and named b as a likely source.
 """
-import pathlib
-import zipfile
-
 from support.server import Server
 
 FIELDS = "lag_steps", "correlation", "zero_lag_correlation", "reverse_correlation", "clear"
@@ -17,9 +14,7 @@ def check(server, expected):
     assert answer["likely_sources"] == []
 
 
-saved = pathlib.Path(__file__).parent / "support/before_reverse_correlation.zip"
-zipfile.ZipFile(saved).extractall()
-with Server() as server:
+with Server("before_reverse_correlation.zip") as server:
     assert server.json("GET", "/ignored") == {"sensors": []}
     check(server, [-4, 1, 0.04034, 0.998368, False])
 

@@ -2,10 +2,11 @@
 import csv
 import io
 import json
+import random
 from decimal import Decimal
 
 from .model import Model
-from .server import timestamp
+from .server import Server, timestamp
 
 
 class Both:
@@ -14,6 +15,7 @@ class Both:
     def __init__(self, server):
         self.server, self.model = server, Model()
         self.seen = 0  # the last revision that a dashboard has heard of
+        assert server.json("GET", "/settings") == self.model.settings
 
     def check_changes(self, everything=False, starts=()):
         """A dashboard is told of just what the last request changed."""
@@ -81,3 +83,11 @@ class Both:
         expected = self.model.report(since, until) | {"revision": self.seen}
         assert report == expected, (self.model.settings, report, expected)
         return report
+
+
+def run_checks(*checks):
+    """Gives each a new server and model, and the same random numbers whatever ran before it."""
+    for check in checks:
+        random.seed(1)
+        with Server() as server:
+            check(Both(server))

@@ -1,4 +1,4 @@
-"""A plain version of the rules in SPEC.md and NOTES.md. Times are in seconds since 1970."""
+"""A plain version of the rules in SPEC.md, README.md and NOTES.md. Times are seconds since 1970."""
 import collections
 import math
 import statistics
@@ -6,6 +6,15 @@ from decimal import Decimal
 from fractions import Fraction
 
 from .server import timestamp
+
+DEFAULT_SETTINGS = {
+    "step_seconds": 60,
+    "window_steps": 180,
+    "max_lag_steps": 30,
+    "min_overlap_steps": 30,
+    "min_correlation": 0.7,
+    "min_gain": 0.3,
+}
 
 
 def deviations(values):
@@ -63,8 +72,8 @@ def count_leads(first, second, windows):
 
 
 class Model:
-    def __init__(self):
-        self.settings = {}
+    def __init__(self, **settings):
+        self.settings = DEFAULT_SETTINGS | settings
         self.pairs = set()  # each in the order of its names
         self.readings = collections.defaultdict(dict)  # hundredths, by zone, and sensor and time
         self.offsets = collections.Counter()  # seconds, by zone and sensor

@@ -3,7 +3,10 @@ import datetime
 import http.client
 import json
 import os
+import pathlib
 import subprocess
+import tempfile
+import zipfile
 
 TOKEN = "a-grower-token-for-tests"
 SENSOR_TOKEN = "a-sensor-token-for-tests"
@@ -14,6 +17,13 @@ def timestamp(seconds):
 
 
 class Server:
+    """Each has a folder of its own, which starts with the data in the zip `saved`, or with none."""
+
+    def __init__(self, saved=None):
+        self.folder = tempfile.TemporaryDirectory(dir=".")
+        if saved:
+            zipfile.ZipFile(pathlib.Path(__file__).parent / saved).extractall(self.folder.name)
+
     def __enter__(self):
         self.start()
         return self
@@ -21,11 +31,15 @@ class Server:
     def __exit__(self, *_):
         self.process.terminate()
         assert self.process.wait(60) == 0, "the server didn't stop cleanly"
+        self.folder.cleanup()
 
     def start(self):
         tokens = {"GROWER_TOKENS": f"ann:{TOKEN}", "SENSOR_TOKENS": f"probe:{SENSOR_TOKEN}"}
         self.process = subprocess.Popen(
-            [os.environ["PROGRAM"]], env=os.environ | tokens, stdout=subprocess.PIPE
+            [os.path.abspath(os.environ["PROGRAM"])],
+            cwd=self.folder.name,
+            env=os.environ | tokens,
+            stdout=subprocess.PIPE,
         )
         assert self.process.stdout.readline(), "the server didn't start"
 
