@@ -1,18 +1,17 @@
 #!/usr/bin/env python3
 """Sends the built server the largest batch and window, and a year's export and report."""
-import csv
 import itertools
 import random
 from concurrent.futures import ThreadPoolExecutor
 
-from support.bulk import check_report, noise, post_minutes
+from support.bulk import check_perfect_lags, check_report, noise, post_minutes
 from support.model import shown
-from support.server import Server, timestamp
+from support.server import Server, period, timestamp
 
 
 def check_series(server, zone, values, since, until):
     """Lists a range of minutes a page at a time, and expects each of its readings once."""
-    path = f"/zones/{zone}/readings?from={timestamp(60 * since)}&to={timestamp(60 * until)}"
+    path = f"/zones/{zone}/readings?{period(60 * since, 60 * until)}"
     listed, cursor = [], ""
     while cursor is not None:
         page = server.json("GET", f"{path}&limit=5000&cursor={cursor}")
@@ -34,11 +33,8 @@ def check_export(server, window_steps, lag):
     check_series(server, "ahead", damp[lag:], 1, minutes - 1)
 
     server.call("PUT", "/neighbors/ahead/behind")
-    period = f"from={timestamp(0)}&to={timestamp(60 * minutes)}"
-    sheet = server.call("GET", f"/neighbors/ahead/behind/lags.csv?{period}")
-    rows = list(csv.reader(sheet.decode().splitlines()))[1:]
-    assert len(rows) == 3_000
-    assert all(row[5:8] == [f"{lag}", f"{60 * lag}", "1.000000"] for row in rows)
+    rows = server.export("ahead", "behind", 0, 60 * minutes)
+    check_perfect_lags(rows, 3_000, steps=lag, seconds=60 * lag)
     check_report(server, 3_000, window_steps, {("ahead", "behind"): lag})
     server.call("DELETE", "/neighbors/ahead/behind")
 

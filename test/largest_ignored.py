@@ -1,9 +1,8 @@
 #!/usr/bin/env python3
 """Has 1,000 ignored sensors in one zone, and reads 3,000 windows that they've posted to."""
-import csv
 import random
 
-from support.bulk import noise, post_minutes
+from support.bulk import check_perfect_lags, noise, post_minutes
 from support.server import Server, timestamp
 
 random.seed(1)
@@ -21,8 +20,6 @@ with Server() as server:
     assert len(server.json("GET", "/ignored")["sensors"]) == 1_000
 
     server.call("PUT", "/neighbors/ahead/behind")
-    period = f"from={timestamp(0)}&to={timestamp(60 * 30_000)}"
-    sheet = server.call("GET", f"/neighbors/ahead/behind/lags.csv?{period}")
-    rows = list(csv.reader(sheet.decode().splitlines()))[1:]
-    assert [row[5:8] for row in rows] == [["1", "60", "1.000000"]] * 3_000
-    assert server.json("GET", f"/sources?{period}")["pairs"][0]["typical_lag_seconds"] == 60
+    rows = server.export("ahead", "behind", 0, 60 * 30_000)
+    check_perfect_lags(rows, 3_000, steps=1, seconds=60)
+    assert server.report(0, 60 * 30_000)["pairs"][0]["typical_lag_seconds"] == 60

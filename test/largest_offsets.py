@@ -1,9 +1,8 @@
 #!/usr/bin/env python3
 """Has 1,000 offsets in one zone, over two hours, and reads 3,000 windows of twenty seconds."""
-import csv
 import random
 
-from support.bulk import noise
+from support.bulk import check_perfect_lags, noise
 from support.model import Model, cell
 from support.server import Server, timestamp
 
@@ -36,10 +35,8 @@ with Server() as server:
         server.call("POST", "/zones/right/readings", {"readings": behind})
 
     server.call("PUT", "/neighbors/off/right")
-    period = f"from={timestamp(0)}&to={timestamp(60_000)}"
-    sheet = server.call("GET", f"/neighbors/off/right/lags.csv?{period}")
-    rows = list(csv.reader(sheet.decode().splitlines()))[1:]
-    assert [row[5:8] for row in rows] == [["1", "2", "1.000000"]] * 3_000
+    rows = server.export("off", "right", 0, 60_000)
+    check_perfect_lags(rows, 3_000, steps=1, seconds=2)
     clear = [is_clear(settings, damp[step:step + 11]) for step in range(0, 30_000, 10)]
-    assert [row[9] for row in rows] == list(map(cell, clear))
-    assert server.json("GET", f"/sources?{period}")["pairs"][0]["first_led"] == sum(clear)
+    assert [row["clear"] for row in rows] == list(map(cell, clear))
+    assert server.report(0, 60_000)["pairs"][0]["first_led"] == sum(clear)

@@ -1,6 +1,4 @@
 """The built server and the model, side by side."""
-import csv
-import io
 import json
 import random
 from decimal import Decimal
@@ -70,16 +68,14 @@ class Both:
         return answer
 
     def check_exports(self, since, until):
-        period = f"from={timestamp(since)}&to={timestamp(until)}"
         for pair in sorted(self.model.pairs):
             for first, second in pair, pair[::-1]:
-                sheet = self.server.call("GET", f"/neighbors/{first}/{second}/lags.csv?{period}")
-                rows = list(csv.DictReader(io.StringIO(sheet.decode("utf-8-sig"))))
+                rows = self.server.export(first, second, since, until)
                 expected = self.model.export(first, second, since, until)
                 assert rows == expected, (self.model.settings, rows, expected)
 
     def check_report(self, since, until):
-        report = self.server.json("GET", f"/sources?from={timestamp(since)}&to={timestamp(until)}")
+        report = self.server.report(since, until)
         expected = self.model.report(since, until) | {"revision": self.seen}
         assert report == expected, (self.model.settings, report, expected)
         return report

@@ -20,10 +20,15 @@ def noise(count):
     return [random.uniform(0, 100) for _ in range(count)]
 
 
+def check_perfect_lags(rows, windows, steps, seconds):
+    """An export has this many windows, and each fits perfectly at this lag."""
+    lags = [(row["lag_steps"], row["lag_seconds"], row["correlation"]) for row in rows]
+    assert lags == [(str(steps), str(seconds), "1.000000")] * windows
+
+
 def check_report(server, windows, window_steps, lags):
     """`lags` has the steps by which each pair's first zone leads, in every window."""
-    period = f"from={timestamp(0)}&to={timestamp(60 * window_steps * windows)}"
-    report = server.json("GET", f"/sources?{period}")
+    report = server.report(0, 60 * window_steps * windows)
     assert report["windows"] == windows and report["consistent_sources"] == [min(lags)[0]]
     assert report["pairs"] == [
         {

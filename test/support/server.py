@@ -1,6 +1,8 @@
 """Runs the built server for a script, which is given its path in PROGRAM and a port in PORT."""
+import csv
 import datetime
 import http.client
+import io
 import json
 import os
 import pathlib
@@ -14,6 +16,10 @@ SENSOR_TOKEN = "a-sensor-token-for-tests"
 
 def timestamp(seconds):
     return (datetime.datetime(1970, 1, 1) + datetime.timedelta(seconds=seconds)).isoformat() + "Z"
+
+
+def period(since, until):
+    return f"from={timestamp(since)}&to={timestamp(until)}"
 
 
 class Server:
@@ -61,3 +67,11 @@ class Server:
 
     def json(self, method, path, body=None):
         return json.loads(self.call(method, path, body))
+
+    def export(self, first, second, since, until):
+        """A pair's lag table, with each row's cells by the names of their columns."""
+        sheet = self.call("GET", f"/neighbors/{first}/{second}/lags.csv?{period(since, until)}")
+        return list(csv.DictReader(io.StringIO(sheet.decode("utf-8-sig"))))
+
+    def report(self, since, until):
+        return self.json("GET", f"/sources?{period(since, until)}")
