@@ -8,23 +8,23 @@ import server/http
 import server/saved_state
 import server/saved_state_disk
 import ./access
-import ./clock_routes
-import ./events
-import ./ignored_routes
-import ./neighbors
-import ./readings
-import ./reports
+import ./routes/clocks
+import ./routes/events
+import ./routes/ignored
+import ./routes/neighbors
+import ./routes/readings
+import ./routes/reports
+import ./routes/tuning
 import ./state { database }
-import ./tuning_routes
 
 fn add_routes(edit router: http.Router<Text>) {
-  clock_routes.add_routes(edit router)
+  clocks.add_routes(edit router)
   events.add_routes(edit router)
-  ignored_routes.add_routes(edit router)
+  ignored.add_routes(edit router)
   neighbors.add_routes(edit router)
   readings.add_routes(edit router)
   reports.add_routes(edit router)
-  tuning_routes.add_routes(edit router)
+  tuning.add_routes(edit router)
   router.health("/healthz", () => true)
 }
 

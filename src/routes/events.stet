@@ -4,7 +4,7 @@ import json { Json }
 import server/http { Request, Staff }
 import server/updates
 import server/verbs { Verbs }
-import ./state { database, State }
+import ../state { database, State }
 
 pub fn add_routes(edit router: http.Router<Text>) {
   router.stream("GET /events", watch)

@@ -4,8 +4,8 @@ import json { Json }
 import server/http { Request, Response, SignedIn, Staff }
 import server/saved_state
 import server/verbs { Verbs }
-import ./series { Humidity, Name, Percent, Reading, ReadingTime, Time }
-import ./state { arrivals_of, database, State }
+import ../series { Humidity, Name, Percent, Reading, ReadingTime, Time }
+import ../state { arrivals_of, database, State }
 
 pub fn add_routes(edit router: http.Router<Text>) {
   // A sensor may not wait for the reply, so its readings are saved even if it has hung up.

@@ -7,13 +7,13 @@ import server/http { Request, Response, Staff }
 import server/saved_state
 import server/sheets
 import server/verbs { Verbs }
-import ./answers { link_for }
-import ./series { Name, Pair, Time }
-import ./sources { likely_sources }
-import ./state { database, State }
-import ./tally { consistent_sources, PairTally, tally_pairs, tally_zones, ZoneTally }
-import ./views { lag_view, LagView, window_view, WindowView }
-import ./windows { Grid, Window }
+import ../answers { link_for }
+import ../series { Name, Pair, Time }
+import ../sources { likely_sources }
+import ../state { database, State }
+import ../tally { consistent_sources, PairTally, tally_pairs, tally_zones, ZoneTally }
+import ../views { lag_view, LagView, window_view, WindowView }
+import ../windows { Grid, Window }
 
 pub fn add_routes(edit router: http.Router<Text>) {
   // Working out a large window, or many small ones, can take seconds.

@@ -3,9 +3,9 @@ import json { Json }
 import server/http { Request, Response, Staff }
 import server/saved_state
 import server/verbs { Verbs }
-import ./clocks { Offset }
-import ./series { Name }
-import ./state { database, State }
+import ../clocks { Offset }
+import ../series { Name }
+import ../state { database, State }
 
 pub fn add_routes(edit router: http.Router<Text>) {
   router.read("GET /clocks", list)

@@ -4,8 +4,8 @@ import json { Json }
 import server/http { Request, Response, Staff }
 import server/saved_state
 import server/verbs { Verbs }
-import ./series { Name, Pair }
-import ./state { database, State }
+import ../series { Name, Pair }
+import ../state { database, State }
 
 pub fn add_routes(edit router: http.Router<Text>) {
   router.read("GET /neighbors", list)

@@ -2,8 +2,8 @@
 import server/http { Request, Response, Staff }
 import server/saved_state
 import server/verbs { Verbs }
-import ./state { database, State }
-import ./tuning { Tuning }
+import ../state { database, State }
+import ../tuning { Tuning }
 
 pub fn add_routes(edit router: http.Router<Text>) {
   router.read("GET /settings", show)
