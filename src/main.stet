@@ -10,21 +10,25 @@ import server/saved_state_disk
 import ./access
 import ./routes/clocks
 import ./routes/events
+import ./routes/exports
 import ./routes/ignored
 import ./routes/neighbors
 import ./routes/readings
 import ./routes/reports
 import ./routes/tuning
+import ./routes/windows
 import ./state { database }
 
 fn add_routes(edit router: http.Router<Text>) {
   clocks.add_routes(edit router)
   events.add_routes(edit router)
+  exports.add_routes(edit router)
   ignored.add_routes(edit router)
   neighbors.add_routes(edit router)
   readings.add_routes(edit router)
   reports.add_routes(edit router)
   tuning.add_routes(edit router)
+  windows.add_routes(edit router)
   router.health("/healthz", () => true)
 }
 

@@ -1,9 +1,9 @@
 // The routes for a zone's readings.
-import error
 import json { Json }
 import server/http { Request, Response, SignedIn, Staff }
 import server/saved_state
 import server/verbs { Verbs }
+import ../periods { Period }
 import ../series { Humidity, Name, Percent, Reading, ReadingTime, Time }
 import ../state { arrivals_of, database, State }
 
@@ -77,7 +77,7 @@ data ReadingsView { readings: List<ReadingView>, next: Text? }
 ReadingsView is Json { writes_null = true }
 
 fn list(_: Staff<Text>, request: Request, zone: Name, wanted: Wanted) -> ReadingsView {
-  error.check(wanted.from <= wanted.to, "`from` can't be after `to`", code: "bad_range")
+  Period { from: wanted.from, to: wanted.to }.check_order()
 
   // The store's cursor doesn't say which range it's from, so ours begin with the list's own tag.
   tag = "{zone}.{wanted.from.micros()}.{wanted.to.micros()}."
