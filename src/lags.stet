@@ -10,7 +10,10 @@ pub data Search { max_lag: MaxLag, min_overlap: WindowSteps }
 // `lag` is how many steps later the second zone does what the first did. It's none if the same lag
 // fits equally well in both directions, so that there's no telling which zone leads.
 // `reverse_correlation` is the best that any lag does in the direction opposite to `lag`.
-pub data Fit { lag: Int?, correlation: Correlation, reverse_correlation: Correlation? = none }
+pub data Fit { lag: Int?, correlation: Correlation, reverse_correlation: Correlation? }
+
+// The best of the lags that have been tried so far, with `lag` as in a Fit.
+data Peak { lag: Int?, correlation: Correlation }
 
 // The first zone's sample at each of the first `count` steps, beside the second zone's `lag` steps
 // later. This is what gives a lag its sign.
@@ -116,25 +119,25 @@ pub fn Search.best_fit(self, first: Samples, second: Samples) -> Fit? {
     }
   }
 
-  var best = @correlation_at(first, second, 0).map(correlation => Fit { lag: 0, correlation })
+  var best = @correlation_at(first, second, 0).map(correlation => Peak { lag: 0, correlation })
   var best_first_ahead: Correlation? = none, best_second_ahead: Correlation? = none
   for distance in 1..@max_lag + 1 {
     // `best` meets the claims above, for the lags that have been tried.
-    invariant if best is some(fit) and fit.lag is some(lag) {
+    invariant if best is some(peak) and peak.lag is some(lag) {
       -distance < lag < distance
-        and @correlation_at(first, second, lag) == fit.correlation
-        and (lag == 0 or @correlation_at(first, second, -lag) != fit.correlation)
+        and @correlation_at(first, second, lag) == peak.correlation
+        and (lag == 0 or @correlation_at(first, second, -lag) != peak.correlation)
         and (every nearer in 1 - lag.abs()..lag.abs() {
-          @correlation_at(first, second, nearer) != fit.correlation
+          @correlation_at(first, second, nearer) != peak.correlation
         })
     }
 
-    invariant if best is some(fit) and fit.lag is none {
+    invariant if best is some(peak) and peak.lag is none {
       any lag in 1..distance {
-        @correlation_at(first, second, lag) == fit.correlation
-          and @correlation_at(first, second, -lag) == fit.correlation
+        @correlation_at(first, second, lag) == peak.correlation
+          and @correlation_at(first, second, -lag) == peak.correlation
           and (every nearer in 1 - lag..lag {
-            @correlation_at(first, second, nearer) != fit.correlation
+            @correlation_at(first, second, nearer) != peak.correlation
           })
       }
     }
@@ -142,7 +145,7 @@ pub fn Search.best_fit(self, first: Samples, second: Samples) -> Fit? {
     // `best` is as good as any lag that's nearer to zero than `distance`.
     invariant every lag in 1 - distance..distance {
       if @correlation_at(first, second, lag) is some(other) {
-        best is some(fit) and other <= fit.correlation
+        best is some(peak) and other <= peak.correlation
       }
     }
 
@@ -153,19 +156,19 @@ pub fn Search.best_fit(self, first: Samples, second: Samples) -> Fit? {
     second_ahead = @correlation_at(first, second, -distance)
     best_first_ahead = higher(best_first_ahead, first_ahead)
     best_second_ahead = higher(best_second_ahead, second_ahead)
-    fit = better_direction(distance, first_ahead, second_ahead) else continue
-    if best is some(nearer) and nearer.correlation >= fit.correlation { continue }
-    best = fit
+    peak = better_direction(distance, first_ahead, second_ahead) else continue
+    if best is some(nearer) and nearer.correlation >= peak.correlation { continue }
+    best = peak
   }
 
-  best.map(fit => Fit {
-    ..fit,
-    reverse_correlation: match fit.lag {
-      some(lag) if lag > 0 => best_second_ahead
-      some(lag) if lag < 0 => best_first_ahead
-      else => none
-    },
-  })
+  Peak { lag, correlation } = try best
+  reverse_correlation = match lag {
+    some(steps) if steps > 0 => best_second_ahead
+    some(steps) if steps < 0 => best_first_ahead
+    else => none
+  }
+
+  Fit { lag, correlation, reverse_correlation }
 }
 
 fn higher(one: Correlation?, other: Correlation?) -> Correlation? {
@@ -176,12 +179,12 @@ fn better_direction(
   distance: MaxLag,
   first_ahead: Correlation?,
   second_ahead: Correlation?,
-) -> Fit? {
+) -> Peak? {
   match (first_ahead, second_ahead) {
     (none, none) => none
-    (some(a), some(b)) if a == b => Fit { lag: none, correlation: a }
-    (some(a), some(b)) if a < b => Fit { lag: -distance, correlation: b }
-    (some(a), _) => Fit { lag: distance, correlation: a }
-    (none, some(b)) => Fit { lag: -distance, correlation: b }
+    (some(a), some(b)) if a == b => Peak { lag: none, correlation: a }
+    (some(a), some(b)) if a < b => Peak { lag: -distance, correlation: b }
+    (some(a), _) => Peak { lag: distance, correlation: a }
+    (none, some(b)) => Peak { lag: -distance, correlation: b }
   }
 }

@@ -28,18 +28,19 @@ test "a missing sample doesn't shift the ones after it" {
 test "there's no fit for a flat series, or for too few samples" {
   expect search.best_fit(spell_at(5), List.filled(12, some(5_000))) is none
   expect search.best_fit([1, 5, 2], [1, 5, 2]) is none
-  expect search.best_fit([1, 5, 2, 7], [1, 5, 2, 7]) == Fit { lag: 0, correlation: 1 }
+  expect search.best_fit([1, 5, 2, 7], [1, 5, 2, 7])
+    == Fit { lag: 0, correlation: 1, reverse_correlation: none }
   expect search.best_fit([], []) is none
 }
 
 test "two zones that rise steadily together have no lag, though every lag fits" {
   ramp: Samples = [1, 2, 3, 4, 5, 6, 7, 8]
-  expect search.best_fit(ramp, ramp) == Fit { lag: 0, correlation: 1 }
+  expect search.best_fit(ramp, ramp) == Fit { lag: 0, correlation: 1, reverse_correlation: none }
 }
 
 test "neither of two zones that take turns is said to lead" {
   expect search.best_fit([1, 9, 1, 9, 1, 9], [9, 1, 9, 1, 9, 1])
-    == Fit { lag: none, correlation: 1 }
+    == Fit { lag: none, correlation: 1, reverse_correlation: none }
 }
 
 test "of two lags that fit perfectly in opposite directions, the nearer wins" {
@@ -54,11 +55,13 @@ test "of two lags that fit perfectly in opposite directions, the nearer wins" {
 test "the reverse correlation is the highest the other way, of the lags that count" {
   expect search.best_fit(spell_at(4), spell_at(6))?.reverse_correlation == -0.307692
   expect search.best_fit(spell_at(4), spell_at(3))?.reverse_correlation == 0.166666
-  expect search.best_fit([1, 5, 2, 7, none], [3, 1, 5, 2, 7]) == Fit { lag: 1, correlation: 1 }
+  expect search.best_fit([1, 5, 2, 7, none], [3, 1, 5, 2, 7])
+    == Fit { lag: 1, correlation: 1, reverse_correlation: none }
 }
 
 test "opposite series get a negative correlation, when nothing better is in reach" {
-  expect search.best_fit([1, 2, 3, 4], [8, 6, 4, 2]) == Fit { lag: 0, correlation: -1 }
+  expect search.best_fit([1, 2, 3, 4], [8, 6, 4, 2])
+    == Fit { lag: 0, correlation: -1, reverse_correlation: none }
 }
 
 // With so few values, ties are common.
