@@ -25,6 +25,16 @@ pub type Gain = Millionths where 0 <= it <= 1
 
 pub data Thresholds { min_correlation: Correlation, min_gain: Gain }
 
+// Whether `best` beats `rival` by at least min_gain * (1 - at_zero), with nothing rounded.
+pub spec fn Thresholds.has_margin(
+  self,
+  best: Correlation,
+  rival: Correlation,
+  at_zero: Correlation,
+) -> Bool {
+  (best.units - rival.units) * 1_000_000 >= @min_gain.units * (1_000_000 - at_zero.units)
+}
+
 // Whether a zone leads, and its lag fits so much better than none that it isn't just the day's
 // swing, which correlates at every lag. It has to beat every lag the other way by as much, since
 // readings that repeat fit in both directions.
@@ -36,12 +46,9 @@ pub fn Link.is_clear(self, thresholds: Thresholds) -> Bool {
       and lag != 0
       and fit.correlation >= thresholds.min_correlation
       and match @zero_lag_correlation {
-        some(at_zero) => fit.correlation.units * 1_000_000
-            >= thresholds.min_gain.units * 1_000_000
-              + (1_000_000 - thresholds.min_gain.units) * at_zero.units
+        some(at_zero) => thresholds.has_margin(fit.correlation, at_zero, at_zero)
           and (if fit.reverse_correlation is some(other_way) {
-            (fit.correlation.units - other_way.units) * 1_000_000
-              >= thresholds.min_gain.units * (1_000_000 - at_zero.units)
+            thresholds.has_margin(fit.correlation, other_way, at_zero)
           })
         none => thresholds.min_gain == 0
       })
@@ -68,7 +75,7 @@ pub fn Link.is_clear(self, thresholds: Thresholds) -> Bool {
 }
 
 // Whether `zone` is one of the two, and they correlate at least this strongly.
-pub spec fn ties(link: Link, zone: Str, min_correlation: Correlation) -> Bool {
+pub spec fn correlates_strongly(link: Link, zone: Str, min_correlation: Correlation) -> Bool {
   (link.pair.first == zone or link.pair.second == zone)
     and link.fit is some(fit)
     and fit.correlation >= min_correlation
@@ -81,7 +88,7 @@ pub fn likely_sources(links: [Link], thresholds: Thresholds) -> List<Text> {
     result.has(zone)
       == ((any link in links { link.is_clear(thresholds) and link.leader() == zone })
         and (every link in links {
-          if ties(link, zone, min_correlation) { link.leader() == zone }
+          if correlates_strongly(link, zone, min_correlation) { link.leader() == zone }
         }))
   }
 
@@ -104,7 +111,7 @@ pub fn likely_sources(links: [Link], thresholds: Thresholds) -> List<Text> {
 
     invariant every zone: Text {
       others.has(zone) == any i in 0..at {
-        ties(links[i], zone, min_correlation) and links[i].leader() != zone
+        correlates_strongly(links[i], zone, min_correlation) and links[i].leader() != zone
       }
     }
 

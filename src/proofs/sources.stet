@@ -10,11 +10,11 @@ pub spec fn Link.has_best_fit(self) -> Bool {
     })
 }
 
-// The rule from before there was a `min_gain`.
+// Whether a zone correlates strongly with some neighbor, and leads every one that it does.
 pub spec fn leads_its_strong_neighbors(links: [Link], zone: Str, strong: Correlation) -> Bool {
-  (any link in links { ties(link, zone, strong) })
+  (any link in links { correlates_strongly(link, zone, strong) })
     and (every link in links {
-      if ties(link, zone, strong) { link.leader() == zone }
+      if correlates_strongly(link, zone, strong) { link.leader() == zone }
     })
 }
 
