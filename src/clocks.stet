@@ -13,6 +13,11 @@ pub fn corrected(at: Moment, offset: Offset) -> Moment {
   at + Duration.from_seconds(offset)
 }
 
+// A stretch of any length in the times that sensors send, from `start` until just before `end`.
+pub data Span { start: Moment, end: Moment }
+
+pub spec fn Span.contains(self, sent: Moment) -> Bool { @start <= sent < @end }
+
 // Each offset that one of a zone's sensors may have, highest first. One that isn't listed has 0.
 pub fn offsets_in_use(offsets: Map<Text, Offset>) -> List<Offset> {
   claim result.strictly_sorted((a, b) => a > b)
@@ -28,7 +33,7 @@ pub fn offsets_in_use(offsets: Map<Text, Offset>) -> List<Offset> {
 // The times that may be on a window's readings, if they're from clocks with these offsets, which
 // are highest first. Spans that touch are joined, so no reading is in two. The gaps are left out,
 // since an hour of readings can be far more than a short window has.
-pub fn spans_sent(window: Window, offsets: [Offset]) -> List<Window> {
+pub fn spans_sent(window: Window, offsets: [Offset]) -> List<Span> {
   spec is_in_order = window.start <= window.end and offsets.strictly_sorted((a, b) => a > b)
   claim if is_in_order { are_apart(result) }
   claim if is_in_order {
@@ -37,7 +42,7 @@ pub fn spans_sent(window: Window, offsets: [Offset]) -> List<Window> {
     }
   }
 
-  var spans = List<Window>()
+  var spans = List<Span>()
   for done, offset in offsets {
     // Each span is later than the one before, so only the last can need joining.
     invariant if is_in_order and done > 0 {
@@ -46,7 +51,7 @@ pub fn spans_sent(window: Window, offsets: [Offset]) -> List<Window> {
         and spans[spans.size - 1].end == corrected(window.end, -offsets[done - 1])
     }
 
-    span = Window { start: corrected(window.start, -offset), end: corrected(window.end, -offset) }
+    span = Span { start: corrected(window.start, -offset), end: corrected(window.end, -offset) }
     if spans.last() is some(last) and span.start <= last.end {
       spans[spans.size - 1].end = span.end
     } else {
@@ -57,13 +62,13 @@ pub fn spans_sent(window: Window, offsets: [Offset]) -> List<Window> {
   spans
 }
 
-pub spec fn are_apart(spans: [Window]) -> Bool {
+pub spec fn are_apart(spans: [Span]) -> Bool {
   every j in 0..spans.size {
     spans[j].start <= spans[j].end and every i in 0..j { spans[i].end < spans[j].start }
   }
 }
 
 // Whether a span has every time that this offset puts in the window.
-pub spec fn covers(span: Window, window: Window, offset: Offset) -> Bool {
+pub spec fn covers(span: Span, window: Window, offset: Offset) -> Bool {
   span.start <= corrected(window.start, -offset) and corrected(window.end, -offset) <= span.end
 }

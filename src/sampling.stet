@@ -1,7 +1,7 @@
 // Turns a zone's saved readings into a window's samples.
 part proofs/sampling
 
-import ./clocks { corrected, Offset, offsets_in_use, spans_sent }
+import ./clocks { corrected, Offset, offsets_in_use, Span, spans_sent }
 import ./series { ReadingTime, Time }
 import ./state { same_inputs_have_same_readings, ReadingKey, Readings, State }
 import ./windows { Grid, mean_of, Sample, Sampler, Samples, Window }
@@ -25,21 +25,21 @@ spec fn Slot.count(self, readings: Readings) -> Int {
 spec data Totals { sum: Int, count: Int }
 
 // The totals of this step's readings, of those that the store finds in these spans.
-spec fn Slot.totals(self, spans: [Window]) -> Totals? {
+spec fn Slot.totals(self, spans: [Span]) -> Totals? {
   last = spans.last() else return Totals { sum: 0, count: 0 }
   earlier = try @totals(spans[..spans.size - 1])
   readings = try @state.readings_in(@zone, last)
   Totals { sum: earlier.sum + @sum(readings), count: earlier.count + @count(readings) }
 }
 
-spec fn Slot.mean(self, spans: [Window]) -> Sample? {
+spec fn Slot.mean(self, spans: [Span]) -> Sample? {
   totals = try @totals(spans)
   mean = try mean_of(totals.sum, totals.count)
   if 0 <= mean <= 10_000 { mean } else { none }
 }
 
 // It's only none if these calls wouldn't return. See `State.series_if_it_returns`.
-fn spans_for(state: State, zone: Str, window: Window) -> List<Window>? {
+fn spans_for(state: State, zone: Str, window: Window) -> List<Span>? {
   spans_sent(window, offsets_in_use(state.offsets_in(zone)))
 }
 
@@ -83,7 +83,7 @@ fn add_span(
   zone: Str,
   offsets: Map<Text, Offset>,
   ignored: Set<Text>,
-  span: Window,
+  span: Span,
 ) {
   proved require sampler.grid == state.tuning.grid()
   proved require every sensor: Text { ignored.has(sensor) == state.ignores(zone, sensor) }

@@ -6,7 +6,7 @@ part proofs/arrivals, proofs/ignored, proofs/offsets, proofs/revisions
 
 import server/saved_state { Tx }
 import server/store
-import ./clocks { corrected, Offset }
+import ./clocks { corrected, Offset, Span }
 import ./series { Humidity, Name, Pair, Reading, ReadingTime, Time }
 import ./tuning { Tuning }
 import ./windows { Window }
@@ -183,13 +183,13 @@ pub fn State.series(
 pub type Readings = SpecMap<ReadingKey, Humidity>
 
 // The rows that `series` gives for a span of times. It's only none if that call wouldn't return.
-pub spec fn State.readings_in(self, zone: Text, window: Window) -> Readings? {
-  @series_if_it_returns(zone, window)?.rows_left()
+pub spec fn State.readings_in(self, zone: Text, span: Span) -> Readings? {
+  @series_if_it_returns(zone, span)?.rows_left()
 }
 
 // The prover doesn't know how keys of three parts are ordered, so the range is left to tests.
-pub proof fn finds_only_saved_readings(state: State, zone: Text, window: Window, key: ReadingKey) {
-  claim if state.readings_in(zone, window) is some(found) and found.get(key) is some(humidity) {
+pub proof fn finds_only_saved_readings(state: State, zone: Text, span: Span, key: ReadingKey) {
+  claim if state.readings_in(zone, span) is some(found) and found.get(key) is some(humidity) {
     key.0 == zone and state.readings.row(key) == humidity
   }
 }
@@ -210,9 +210,9 @@ pub spec fn State.ignores_the_same(self, other: State) -> Bool {
 fn State.series_if_it_returns(
   self,
   zone: Str,
-  window: Window,
+  span: Span,
 ) -> store.Iter<ReadingKey, Humidity, store.OnDisk>? {
-  @series(zone, window.start, window.end)
+  @series(zone, span.start, span.end)
 }
 
 // The key is the same whichever zone is named first.

@@ -102,7 +102,7 @@ pub proof fn same_inputs_have_same_readings(
   other: State,
   zone: Text,
   start: Moment,
-  span: Window,
+  span: Span,
 ) {
   require one.agrees_on_zone(other, zone, start)
 

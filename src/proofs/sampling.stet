@@ -47,7 +47,7 @@ proof fn same_totals_in_spans(
   zone: Text,
   start: Moment,
   step: Int,
-  spans: [Window],
+  spans: [Span],
 ) {
   spec in_one = Slot { state: one, zone, start, step }
   spec in_other = Slot { state: other, zone, start, step }
