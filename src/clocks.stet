@@ -18,18 +18,6 @@ pub data Span { start: Moment, end: Moment }
 
 pub spec fn Span.contains(self, sent: Moment) -> Bool { @start <= sent < @end }
 
-// Each offset that one of a zone's sensors may have, highest first. One that isn't listed has 0.
-pub fn offsets_in_use(offsets: Map<Text, Offset>) -> List<Offset> {
-  claim result.strictly_sorted((a, b) => a > b)
-  claim every offset: Offset {
-    result.has(offset) == (offset == 0 or any sensor: Text { offsets.get(sensor) == offset })
-  }
-
-  var in_use = Set.of(offsets.values())
-  in_use.add(0)
-  in_use.keys().sorted().reversed()
-}
-
 // The times that may be on a window's readings, if they're from clocks with these offsets, which
 // are highest first. Spans that touch are joined, so no reading is in two. The gaps are left out,
 // since an hour of readings can be far more than a short window has.

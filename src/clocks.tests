@@ -1,9 +1,12 @@
+import ./sensors { Counting, Sensors }
+
 fn at(second: Int) -> Moment { Moment.from_seconds(second) }
 
 // The spans for a window of the first ten seconds.
 fn spans_for(offsets: [Offset]) -> List<(Int, Int)> {
-  by_sensor = Map.of(List.filled_by(offsets.size, i => i), i => ("s{i}", offsets[i]))
-  spans_sent(Window { start: at(0), end: at(10) }, offsets_in_use(by_sensor))
+  listed =
+    Map.of_pairs(List.filled_by(offsets.size, i => ("s{i}", Counting.with_offset(offsets[i]))))
+  spans_sent(Window { start: at(0), end: at(10) }, Sensors { listed }.offsets_in_use())
     .map(span => (span.start.seconds(), span.end.seconds()))
 }
 

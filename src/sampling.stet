@@ -1,7 +1,8 @@
 // Turns a zone's saved readings into a window's samples.
 part proofs/sampling
 
-import ./clocks { corrected, Offset, offsets_in_use, Span, spans_sent }
+import ./clocks { corrected, Span, spans_sent }
+import ./sensors { Sensors }
 import ./series { ReadingTime, Time }
 import ./state { same_inputs_have_same_readings, ReadingKey, Readings, State }
 import ./windows { Grid, mean_of, Sample, Sampler, Samples, Window }
@@ -40,7 +41,7 @@ spec fn Slot.mean(self, spans: [Span]) -> Sample? {
 
 // It's only none if these calls wouldn't return. See `State.series_if_it_returns`.
 fn spans_for(state: State, zone: Str, window: Window) -> List<Span>? {
-  spans_sent(window, offsets_in_use(state.offsets_in(zone)))
+  spans_sent(window, state.sensors_in(zone).offsets_in_use())
 }
 
 // The mean of a zone's saved readings in each step of a window, by their corrected times, without
@@ -57,9 +58,8 @@ pub fn samples_in(state: State, zone: Str, window: Window) -> Samples {
   claim samples_of(state, zone, window) == result
 
   var sampler = Sampler(state.tuning.grid(), window)
-  offsets = state.offsets_in(zone)
-  ignored = state.ignored_in(zone)
-  spans = spans_sent(window, offsets_in_use(offsets))
+  sensors = state.sensors_in(zone)
+  spans = spans_sent(window, sensors.offsets_in_use())
   for done, span in spans {
     invariant sampler.grid == state.tuning.grid() and sampler.start == window.start
 
@@ -70,26 +70,16 @@ pub fn samples_in(state: State, zone: Str, window: Window) -> Samples {
         and total.count == totals.count
     }
 
-    add_span(edit sampler, state, zone, offsets, ignored, span)
+    add_span(edit sampler, state, zone, sensors, span)
   }
 
   sampler.samples()
 }
 
 // Adds the readings that were sent with times in `span`, if they count in the sampler's window.
-fn add_span(
-  edit sampler: Sampler,
-  state: State,
-  zone: Str,
-  offsets: Map<Text, Offset>,
-  ignored: Set<Text>,
-  span: Span,
-) {
+fn add_span(edit sampler: Sampler, state: State, zone: Str, sensors: Sensors, span: Span) {
   proved require sampler.grid == state.tuning.grid()
-  proved require every sensor: Text { ignored.has(sensor) == state.ignores(zone, sensor) }
-  proved require every sensor: Text {
-    ignored.has(sensor) or (offsets.get(sensor) else 0) == state.offset(zone, sensor)
-  }
+  proved require every sensor: Text { sensors.counting(sensor) == state.counting(zone, sensor) }
 
   claim sampler.grid == old sampler.grid and sampler.start == old sampler.start
   claim state.readings_in(zone, span) is some(found) and every step, total in sampler.steps {
@@ -114,8 +104,8 @@ fn add_span(
 
     prove left.get(row.key()) == row.value()
     (_, sent, sensor) = row.key()
-    if not ignored.has(sensor) {
-      sampler.add(corrected(sent, offsets.get(sensor) else 0), row.value())
+    if sensors.counting(sensor) is :with_offset(offset) {
+      sampler.add(corrected(sent, offset), row.value())
     }
 
     spec left = left.without(row.key())

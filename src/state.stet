@@ -7,6 +7,7 @@ part proofs/arrivals, proofs/ignored, proofs/offsets, proofs/revisions
 import server/saved_state { Tx }
 import server/store
 import ./clocks { corrected, Offset, Span }
+import ./sensors { Counting, Sensors }
 import ./series { Humidity, Name, Pair, Reading, ReadingTime, Time }
 import ./tuning { Tuning }
 import ./windows { Window }
@@ -281,20 +282,6 @@ pub spec fn State.taken_at(self, key: ReadingKey) -> Moment {
 
 fn State.offset_of(self, zone: Str, sensor: Str) -> Offset { @offsets.get((zone, sensor)) else 0 }
 
-// A zone's offsets that aren't 0, by sensor. An ignored sensor's is left out, since no window has
-// to look for its readings.
-pub fn State.offsets_in(self, zone: Str) -> Map<Text, Offset> {
-  claim every sensor: Text {
-    result.get(sensor) == if @ignores(zone, sensor) { none } else { @offsets.row((zone, sensor)) }
-  }
-
-  rows = @offsets.all().under(zone).to_list()
-  var offsets: Map<Text, Offset> = Map.of(rows, ((key, offset)) => (key.1, offset))
-  prove every sensor: Text { offsets.get(sensor) == @offsets.row((zone, sensor)) }
-  offsets.retain((sensor, _) => not @ignored.has((zone, sensor)))
-  offsets
-}
-
 pub fn State.set_offset(edit self, zone: Name, sensor: Name, offset: Offset) {
   claim @has_set_offset(zone, sensor, offset, old self)
   claim if offset == (old self).offset(zone, sensor) { identical(self, old self) }
@@ -311,11 +298,31 @@ pub spec fn State.ignores(self, zone: Text, sensor: Text) -> Bool {
 // Each sensor that's ignored, by zone and then sensor.
 pub fn State.all_ignored(self) -> List<SensorKey> { @ignored.all().keys() }
 
-// The names of a zone's ignored sensors.
-pub fn State.ignored_in(self, zone: Str) -> Set<Text> {
-  claim every sensor: Text { result.has(sensor) == @ignores(zone, sensor) }
+pub spec fn State.counting(self, zone: Text, sensor: Text) -> Counting {
+  if @ignores(zone, sensor) { :ignored } else { :with_offset(@offset(zone, sensor)) }
+}
 
-  Set.of(@ignored.all().under(zone).keys().map(key => key.1))
+pub fn State.sensors_in(self, zone: Str) -> Sensors {
+  claim every sensor: Text { result.counting(sensor) == @counting(zone, sensor) }
+
+  rows = @offsets.all().under(zone).to_list()
+  var listed: Map<Text, Counting> =
+    Map.of(rows, ((key, offset)) => (key.1, Counting.with_offset(offset)))
+  keys = @ignored.all().under(zone).keys()
+  for done, key in keys {
+    invariant every sensor: Text {
+      listed.get(sensor)
+        == if keys[..done].has((zone, sensor)) {
+          some(Counting.ignored)
+        } else {
+          @offsets.row((zone, sensor)).map(offset => Counting.with_offset(offset))
+        }
+    }
+
+    listed[key.1] = :ignored
+  }
+
+  Sensors { listed }
 }
 
 pub fn State.ignore(edit self, zone: Name, sensor: Name) {

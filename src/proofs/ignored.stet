@@ -24,10 +24,7 @@ pub spec fn State.has_set_ignored(
 // has the same readings and offset in both.
 pub spec fn State.differs_only_in_ignored_sensors(self, other: State) -> Bool {
   @tuning == other.tuning
-    and (every key: SensorKey {
-      @ignores(key.0, key.1) == other.ignores(key.0, key.1)
-        and (@ignores(key.0, key.1) or @offset(key.0, key.1) == other.offset(key.0, key.1))
-    })
+    and (every zone: Text { @agrees_on_sensors(other, zone) })
     and (every key: ReadingKey {
       @ignores(key.0, key.2) or @readings.row(key) == other.readings.row(key)
     })

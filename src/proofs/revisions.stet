@@ -86,10 +86,7 @@ pub spec fn State.agrees_on_zone(self, other: State, zone: Text, start: Moment) 
 
 // Whether the same sensors count in this zone, and they have the same offsets.
 pub spec fn State.agrees_on_sensors(self, other: State, zone: Text) -> Bool {
-  every sensor: Text {
-    @ignores(zone, sensor) == other.ignores(zone, sensor)
-      and (@ignores(zone, sensor) or @offset(zone, sensor) == other.offset(zone, sensor))
-  }
+  every sensor: Text { @counting(zone, sensor) == other.counting(zone, sensor) }
 }
 
 pub spec fn State.counts_in(self, start: Moment, key: ReadingKey) -> Bool {

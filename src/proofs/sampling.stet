@@ -33,8 +33,8 @@ proof fn same_offsets_give_same_spans(one: State, other: State, zone: Text, wind
 
   if spans_for(one, zone, window) is not none and spans_for(other, zone, window) is not none {
     same_members_sorted(
-      offsets_in_use(one.offsets_in(zone)),
-      offsets_in_use(other.offsets_in(zone)),
+      one.sensors_in(zone).offsets_in_use(),
+      other.sensors_in(zone).offsets_in_use(),
       (a, b) => a > b,
     )
   }
