@@ -52,6 +52,17 @@ RevisionIndexes is store.Indexes<Moment, Int> {
 
 pub const database = saved_state.Database<State>.new()
 
+// Whether the two states are the same in all but their revisions. To say that a change only touched
+// one table, pass `State { ..before, table: @table }`, which covers any table that's added later.
+spec fn State.has_same_data(self, other: State) -> Bool {
+  identical(self, State {
+    ..other,
+    last_revision: @last_revision,
+    setup_revision: @setup_revision,
+    window_revisions: @window_revisions,
+  })
+}
+
 pub spec fn State.revision(self, window: Window) -> Int {
   max(@setup_revision, @window_revisions.row(window.start) else 0)
 }
@@ -148,23 +159,12 @@ pub spec fn State.has_received(self, arrivals: [Arrival], before: State) -> Bool
 
 // What `State.rules` needs to know about a batch.
 spec fn State.only_adds_readings_to(self, before: State) -> Bool {
-  @tuning == before.tuning
+  @has_same_data(State { ..before, readings: @readings })
     and @setup_revision == before.setup_revision
-    and identical(@neighbors, before.neighbors)
-    and identical(@offsets, before.offsets)
-    and identical(@ignored, before.ignored)
-    and @last_revision >= before.last_revision
-    and (every start: Moment {
-      @window_revisions.row(start) == before.window_revisions.row(start)
-        or (@window_revisions.row(start) is some(revision)
-          and before.last_revision < revision <= @last_revision)
-    })
+    and @uses_only_new_revisions(before)
+    and @revises_changed_windows(before)
     and (every key: ReadingKey {
-      @readings.row(key) == before.readings.row(key)
-        or (@readings.row(key) is not none
-          and Time.of(@taken_at(key)) is some(at)
-          and @window_revisions.row(@tuning.grid().window_of(at).start) is some(revision)
-          and revision > before.last_revision)
+      if before.readings.row(key) is not none { @readings.row(key) is not none }
     })
 }
 
@@ -193,18 +193,6 @@ pub proof fn finds_only_saved_readings(state: State, zone: Text, span: Span, key
   claim if state.readings_in(zone, span) is some(found) and found.get(key) is some(humidity) {
     key.0 == zone and state.readings.row(key) == humidity
   }
-}
-
-pub spec fn State.has_same_readings(self, other: State) -> Bool {
-  identical(@readings, other.readings)
-}
-
-pub spec fn State.has_same_offsets(self, other: State) -> Bool {
-  identical(@offsets, other.offsets)
-}
-
-pub spec fn State.ignores_the_same(self, other: State) -> Bool {
-  identical(@ignored, other.ignored)
 }
 
 // A spec function can only rely on a call of code whose result is optional.

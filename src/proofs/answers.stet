@@ -50,7 +50,7 @@ pub proof fn same_key_means_same_answer(
 
 // Changing `min_gain` leaves the links alone, so `more_gain_adds_no_source` applies to it.
 pub proof fn gain_changes_no_link(one: State, other: State, window: Window, pair: Pair) {
-  require one.has_same_readings(other), one.has_same_offsets(other), one.ignores_the_same(other)
+  require one.has_same_sensor_data(other)
   require one.tuning == Tuning { ..other.tuning, min_gain: one.tuning.min_gain }
 
   claim if link_for(one, window, pair) is some(ones)

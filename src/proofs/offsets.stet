@@ -1,7 +1,7 @@
 // What setting an offset changes, and what it leaves alone.
 part of state
 
-// Whether this sensor has this offset, and all else that an answer depends on is as in `before`.
+// Whether this sensor has this offset, and all else but the revisions is as in `before`.
 pub spec fn State.has_set_offset(
   self,
   zone: Text,
@@ -9,10 +9,7 @@ pub spec fn State.has_set_offset(
   offset: Offset,
   before: State,
 ) -> Bool {
-  @has_same_readings(before)
-    and @ignores_the_same(before)
-    and @tuning == before.tuning
-    and identical(@neighbors, before.neighbors)
+  @has_same_data(State { ..before, offsets: @offsets })
     and (every key: SensorKey {
       @offset(key.0, key.1)
         == if key == (zone, sensor) { offset } else { before.offset(key.0, key.1) }

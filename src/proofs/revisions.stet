@@ -2,11 +2,30 @@
 // the offsets and which sensors are ignored.
 part of state
 
+// This goes row by row, since a table that was changed and then changed back has the same rows as
+// before, but isn't known to be `identical`, which `has_same_data` asks for.
 pub spec fn State.has_same_setup(self, other: State) -> Bool {
-  @tuning == other.tuning
-    and (every key: (Text, Text) { @neighbors.row(key) == other.neighbors.row(key) })
-    and (every key: SensorKey { @offsets.row(key) == other.offsets.row(key) })
-    and (every key: SensorKey { @ignored.row(key) == other.ignored.row(key) })
+  // A new table won't compile until it's listed here. If no answer depends on it, write `name: _`.
+  State {
+    tuning,
+    neighbors,
+    offsets,
+    ignored,
+    readings: _,
+    last_revision: _,
+    setup_revision: _,
+    window_revisions: _,
+  } = self
+
+  tuning == other.tuning
+    and (every key: (Text, Text) { neighbors.row(key) == other.neighbors.row(key) })
+    and (every key: SensorKey { offsets.row(key) == other.offsets.row(key) })
+    and (every key: SensorKey { ignored.row(key) == other.ignored.row(key) })
+}
+
+// Whether all but the settings, the map and the revisions is the same in both states.
+pub spec fn State.has_same_sensor_data(self, other: State) -> Bool {
+  @has_same_data(State { ..other, tuning: @tuning, neighbors: @neighbors })
 }
 
 // All that a window's revision covers is the same in both states.
@@ -19,21 +38,31 @@ pub spec fn State.agrees_on(self, other: State, window: Window) -> Bool {
 
 // `State.rules` proves this of each change: whatever differs has a revision that's new since then.
 pub spec fn State.follows(self, earlier: State) -> Bool {
+  @uses_only_new_revisions(earlier)
+    and (earlier.last_revision < @setup_revision <= @last_revision
+      or (@setup_revision == earlier.setup_revision
+        and @has_same_setup(earlier)
+        and @revises_changed_windows(earlier)))
+}
+
+// Whether each window has the revision that it had, or one that has been given out since.
+spec fn State.uses_only_new_revisions(self, earlier: State) -> Bool {
   earlier.last_revision <= @last_revision
     and (every start: Moment {
       @window_revisions.row(start) == earlier.window_revisions.row(start)
         or (@window_revisions.row(start) is some(revision)
           and earlier.last_revision < revision <= @last_revision)
     })
-    and (earlier.last_revision < @setup_revision <= @last_revision
-      or (@setup_revision == earlier.setup_revision
-        and @has_same_setup(earlier)
-        and (every key: ReadingKey {
-          @readings.row(key) == earlier.readings.row(key)
-            or (Time.of(@taken_at(key)) is some(at)
-              and @window_revisions.row(@tuning.grid().window_of(at).start) is some(revision)
-              and revision > earlier.last_revision)
-        })))
+}
+
+// Whether each reading that differs is in a window whose revision is new.
+spec fn State.revises_changed_windows(self, earlier: State) -> Bool {
+  every key: ReadingKey {
+    @readings.row(key) == earlier.readings.row(key)
+      or (Time.of(@taken_at(key)) is some(at)
+        and @window_revisions.row(@tuning.grid().window_of(at).start) is some(revision)
+        and revision > earlier.last_revision)
+  }
 }
 
 // So it's also true across any number of changes, including none.
