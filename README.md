@@ -7,17 +7,21 @@ report names those that do so consistently over a period.
 NOTES.md has the choices that SPEC.md left open.
 
 ## Running it
+These commands build the server, start it on an empty folder, and wait until it answers. They need
+`curl` and `openssl`, and port 8080 has to be free.
 
     stet build
-    export GROWER=$(openssl rand -hex 16) SENSOR=$(openssl rand -hex 16)
-    GROWER_TOKENS=ann:$GROWER SENSOR_TOKENS=probes:$SENSOR tmp/main &
+    GROWER=$(openssl rand -hex 16) SENSOR=$(openssl rand -hex 16)
+    DATA=$(mktemp -d) GROWER_TOKENS=ann:$GROWER SENSOR_TOKENS=probes:$SENSOR tmp/main &
+    SERVER=$!
+    curl -s --retry 120 --retry-delay 1 --retry-connrefused -w '\n' 127.0.0.1:8080/healthz
 
-Each of those two settings is a list of `name:token`, with commas between. `HOST` (127.0.0.1) and
-`PORT` (8080) say where it listens, `HOSTS` lists the names that it answers to, and `DATA` (data) is
-its folder. Here, bay 2 turns damp a minute after bay 1:
+Next, a grower asks for windows of ten minutes, and says that two bays are neighbors. The sensors
+post readings in which bay 2 turns damp a minute after bay 1. Then the grower reads the window's
+answer, the pair's lags as a spreadsheet, and a report on the half hour.
 
-    grower() { curl -s "127.0.0.1:8080$@" -H "Authorization: Bearer $GROWER"; }
-    sensor() { curl -s "127.0.0.1:8080$@" -H "Authorization: Bearer $SENSOR"; }
+    grower() { curl -s -w '\n' "127.0.0.1:8080$@" -H "Authorization: Bearer $GROWER"; }
+    sensor() { curl -s -w '\n' "127.0.0.1:8080$@" -H "Authorization: Bearer $SENSOR"; }
 
     grower /settings -X PATCH --json '{"window_steps": 10, "max_lag_steps": 2, "min_overlap_steps": 4}'
     grower /neighbors/bay-1/bay-2 -X PUT
@@ -32,7 +36,7 @@ its folder. Here, bay 2 turns damp a minute after bay 1:
     grower '/neighbors/bay-1/bay-2/lags.csv?from=2027-01-07T09:00:00Z&to=2027-01-07T09:30:00Z'
     grower '/sources?from=2027-01-07T09:00:00Z&to=2027-01-07T09:30:00Z'
 
-The window's answer is:
+The window's answer says that bay 1 leads by a minute, and names it as the likely source:
 
     {"start":"2027-01-07T09:00:00.000Z","end":"2027-01-07T09:10:00.000Z","revision":11,
      "pairs":[{"first":"bay-1","second":"bay-2","lag_steps":1,"lag_seconds":60,
@@ -48,6 +52,12 @@ The report covers that window and two with no readings. One isn't enough for a c
      "consistent_sources":[],
      "pairs":[{"first":"bay-1","second":"bay-2","first_led":1,"second_led":0,"unjudged":2,
                "typical_lag_seconds":60}]}
+
+When you've finished, `kill $SERVER` stops it.
+
+For real use, set `DATA` to a folder that you keep, or leave it unset to use `data`. `GROWER_TOKENS`
+and `SENSOR_TOKENS` are each a list of `name:token`, with commas between. `HOST` (127.0.0.1) and
+`PORT` (8080) say where the server listens, and `HOSTS` lists the names that it answers to.
 
 ## Clear leads
 The day's swing moves every zone together, so every lag correlates near 1, and noise picks the best.
