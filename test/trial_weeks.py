@@ -1,5 +1,5 @@
 #!/usr/bin/env python3
-"""Lifelike weeks from neighbors a and b, with the default settings, the day's swing and noise."""
+"""Lifelike weeks of readings, with the default settings, the day's swing and noise."""
 import math
 import random
 
@@ -23,6 +23,11 @@ def misting(delay):
     return lambda second: 1800 * math.sin(math.tau * (second - delay) / 1_800)
 
 
+def bursts(delay):
+    """The zone is damp for half of every 40 minutes, and dry for the rest."""
+    return lambda second: 1800 * max(0, math.sin(math.tau * (second - delay) / 2_400))
+
+
 def count_sources(both):
     zones = both.check_report(0, WEEK)["zones"]
     return {zone["zone"]: zone["source_windows"] for zone in zones}
@@ -41,6 +46,18 @@ def check_timer(both):
     assert count_sources(both) == {"a": 56, "b": 0}
 
 
+def check_middle_bay(both):
+    """README.md's example: a is misted every 40 minutes, b is 15 behind, and c is 5 behind b."""
+    both.toggle("a", "b")
+    both.toggle("b", "c")
+    for zone, delay in ("a", 0), ("b", 900), ("c", 1_200):
+        post(both, zone, "main", range(0, WEEK, 60), bursts(delay))
+
+    assert both.check_report(0, WEEK)["consistent_sources"] == ["b"]
+    both.retune(max_lag_steps=19)
+    assert both.check_report(0, WEEK)["consistent_sources"] == ["a"]
+
+
 def check_probes_in_turn(both):
     """Each zone's probes read 2 points low, true and 2 points high, and there's no damp."""
     both.toggle("a", "b")
@@ -54,4 +71,4 @@ def check_probes_in_turn(both):
     assert sum(count_sources(both).values()) == 56
 
 
-run_checks(check_timer, check_probes_in_turn)
+run_checks(check_timer, check_middle_bay, check_probes_in_turn)
