@@ -1,10 +1,16 @@
 # Zone lag correlation service
 
-An HTTP service that finds where the damp in a greenhouse starts. Sensors post each zone's humidity,
-late and in any order. For each pair of neighboring zones and each time window, it reports the lag
-at which their series correlate best, and it marks the zones that clearly lead as likely sources. A
-report names those that do so consistently over a period.
-NOTES.md has the choices that SPEC.md left open.
+This is an HTTP service for growers who want to know where the damp in a greenhouse starts. The
+greenhouse is divided into zones, such as bays, and a grower says which of them are neighbors.
+Sensors post each zone's humidity, and may do so late and in any order.
+
+The service cuts time into windows, which are three hours long by default, and follow one another
+from the start of 1970 in UTC. It averages a zone's readings into one sample for each step of a
+window, which is a minute by default. For each pair of neighbors, it finds the lag, which is the
+number of steps by which one zone best follows the other. A zone that clearly leads its neighbors
+is that window's likely source, and a report names the zones that are sources again and again.
+
+NOTES.md has the rules that must always hold, and the finer ones that this page leaves out.
 
 ## Running it
 These commands build the server, start it on an empty folder, and wait until it answers. They need
@@ -76,14 +82,21 @@ and otherwise a clear lead also needs
 With the default `min_gain` of 0.3, the lag has to make up 30% of what lag 0 falls short of 1. Raise
 it if the swing still names sources, or lower it to catch fainter damp. At 0, any lead that's strong
 enough is clear, and otherwise a pair with no correlation at lag 0 never is. A likely source has at
-least one clear lead, and leads every neighbor that it correlates with by `min_correlation`.
+least one clear lead, and leads every neighbor that it correlates with by `min_correlation`. So two
+neighbors that turn damp in the same step keep each other from being sources.
 
-A clear lead is one simple rule. It can miss faint damp, and it can be fooled by chance.
+A clear lead is one simple rule, in which nothing is rounded. It can miss faint damp, and it can be
+fooled by chance.
 
 **A cycle hides a real lead** unless `max_lag_steps` admits the true lag but not its echo the other
 way. If bay 1 is misted every 30 minutes and bay 2 follows 5 minutes later, the echo has bay 2
 leading by 25, so set a limit of at least 5 minutes and well under 25. **Admitting just the echo
 names the wrong bay,** as that same limit would if bay 2 really followed 25 minutes later.
+
+**A cycle can name a middle bay,** because a lead that it makes unclear still counts in whichever
+direction fit best. Say that bay a is misted every 40 minutes, b is 15 minutes behind it, and c is 5
+behind b. With the default settings, b seems to lead a in some windows and clearly leads c, so a
+week's report names b as its consistent source. With `max_lag_steps` 19, it names a.
 
 **Choose a step that has a reading from every probe in a zone.** Probes that differ a little and
 post in turn make a cycle of their own, which can hide real damp. If three take turns, one a minute,
@@ -96,7 +109,7 @@ set `step_seconds` to 180. Windows and lags are counted in steps, so they grow w
 | `revision` | Pass it to `/changes` as `after`, to hear of any change that the report doesn't show |
 | `zones` | Each zone on the map, with the windows in which it's a likely source (`source_windows`), and those in which some neighbor clearly leads it (`led_windows`). The most often a source is first, and ties are by name |
 | `consistent_sources` | The zones whose `source_windows` is at least 3, and at least three times their `led_windows` |
-| `pairs` | Each pair, with the windows in which either zone clearly leads (`first_led`, `second_led`), and those with no correlation at lag 0 (`unjudged`). `typical_lag_seconds` is the median of the clear lags in the direction that led more often, or null if neither did |
+| `pairs` | Each pair, with the windows in which either zone clearly leads (`first_led`, `second_led`), and those with no correlation at lag 0 (`unjudged`). `typical_lag_seconds` is the median of the clear lags in the direction that led more often, or null if neither did. Of two middle lags, it takes the nearer to zero |
 
 A pair that's mostly `unjudged` has a silent or stuck sensor, or needs a longer `step_seconds`.
 
@@ -133,7 +146,7 @@ range includes `from` but not `to`. An error is `{"error": code, "message": text
 | Route | What it does |
 |-|-|
 | `POST /zones/:zone/readings` | Saves up to 5,000 `readings` of 0 to 100%, all or none. Add `"sensor": name` if the zone has several. It replies with how many were `accepted`, and how many `changed` anything |
-| `GET /zones/:zone/readings?from&to` | Lists the series by time, `limit` readings a page (1,000, at most 5,000). Pass `next` back as `cursor`. With a cursor from another zone or range, it starts from its first page |
+| `GET /zones/:zone/readings?from&to` | Lists the series by time, `limit` readings a page (1,000, at most 5,000). Pass `next` back as `cursor`. A cursor belongs to its zone and range, however the times are written and whatever the `limit`. With any other, the list starts from its first page |
 | `PUT /zones/:zone/sensors/:sensor/clock` | Sets that sensor's `offset_seconds`, a whole number from -3,600 to 3,600, in that zone alone. It applies to past windows too. Every sensor starts at 0, and needn't have posted yet. There can be 1,000 that aren't 0, and one more gets 409 |
 | `GET /clocks` | Lists the offsets that aren't 0 as `clocks`, each with its `zone`, `sensor` and `offset_seconds`, by zone and then sensor |
 | `PUT`, `DELETE /zones/:zone/sensors/:sensor/ignored` | Ignores that sensor in that zone alone, or brings it back. It needn't have posted yet. There can be 1,000, and one more gets 409. `DELETE` gets 404 if it isn't ignored |
@@ -156,25 +169,42 @@ range includes `from` but not `to`. An error is `{"error": code, "message": text
 | `min_correlation` | 0.7 | above 0, up to 1 | How strong a correlation has to be to count toward a source |
 | `min_gain` | 0.3 | 0 to 1, with at most six places | How much better than lag 0, and than any lag the other way, a lead has to fit to be clear |
 
+A request that's sent again within a day with the same `Idempotency-Key` header gets its first
+reply, and isn't carried out again. So it succeeds even if a later request has undone it. A token
+can use any number of keys.
+
+## Limits
 With the largest settings and a reading a minute, a window of 1,000 pairs took 4 s to work out and
 1 ms to serve again, and an export of 3,000 windows took 16 s. The largest report took about a
 minute. It uses and keeps the windows' answers, so asking again took under 0.1 s. More readings take
-longer, and a request is stopped after two minutes, or a single window after 10 s of work. If too
-many slow ones run at once, the rest get 429. Each different offset in a zone can add a read to each
-of its windows. With 1,000 in one zone and the shortest windows, an export of 3,000 took 12 s.
+longer, and a request is stopped after two minutes. If too many slow ones run at once, the rest get
+429. Each different offset in a zone can add a read to each of its windows. With 1,000 in one zone
+and the shortest windows, an export of 3,000 took 12 s.
 
-Data from before `min_gain` opens with it at 0.3. Reload any open dashboards after that upgrade, and
-keep a copy of the data if you may go back, since the earlier build refuses data with the setting.
-Data from before offsets opens with none. Keep a copy then too, as earlier builds refuse newer data.
-The same goes for data from before sensors could be ignored. That upgrade also brought
-`reverse_correlation`, which applies to past windows, so reload dashboards after it.
+- **A window that takes over 10 s to work out gets 500 each time,** until a report on it has kept
+  its answer. So ask `/sources` for that window first.
+- **A long export can get 503 during a large upload,** with a `Retry-After`. That happened to 2 of
+  58 of the largest exports while about 80,000 readings a second came in. A long report starts again
+  by itself as of a later moment, and only gets 503 the fourth time. It keeps its answers so far.
+- **`/healthz` says `ok` even while posts can't be saved,** as on a full disk. So watch the replies
+  that sensors get too.
+- **Dashboards have to be reloaded after a restore from a backup.** Revisions go back with the data,
+  so `/changes` can then leave out windows whose answers differ.
+- **A journal that's cut short opens without its later readings,** and only the log says so. The
+  journal is the store's file of recent changes, and an unfinished copy can cut it short.
+
+## Upgrading
+Keep a copy of the data before you upgrade, and reload any open dashboards afterward. A new build
+opens older data, and gives its default to anything that the data lacks, but the earlier build may
+then refuse that data. A new build's rules apply to past windows too, and can change their answers
+without changing their revisions.
 
 ## What's proved, and what's only tested
 The numbers are those of the rules in NOTES.md. A proof covers every input, for the requests that
 get an answer. That a valid request does get one is only tested, and one that takes too long is
 stopped, as described above.
 
-Proved:
+These rules are proved:
 - **Windows (1).** A time's window starts at or before it and ends after it, and no other window has
   that time. Windows are counted from 1970. Any reading's window can be asked for by its start, and
   its end is a valid time too, whatever the offset. An export has a row for each window that its
@@ -225,9 +255,7 @@ Proved:
   whichever zone it names first, and no other pair changes. If a patch of the settings succeeds, the
   saved settings are the earlier ones with that patch applied.
 
-A request that's sent again within a day with the same `Idempotency-Key` header gets its first
-reply, and isn't carried out again. So it succeeds even if a later request has undone it. A token
-can use any number of keys.
+A repeat with an `Idempotency-Key` isn't carried out, so these rules are about the first request.
 
 The rules above rest on these, which are only tested:
 - **The store.** It's trusted to keep a change once it has replied, and to show it to every later
@@ -241,22 +269,25 @@ The rules above rest on these, which are only tested:
 - **What comes in and goes out.** That's reading a request, applying a patch, rounding humidities to
   two places, and writing the JSON and the CSV's cells.
 
-Also only tested:
-- That swapping two zones only changes the lag's sign.
-- That dashboards hear of each change, by `/events` and `/changes`.
-- That an answer is kept, and isn't worked out again, while its revision stays the same.
-- The lists of readings, of clocks and of ignored sensors, and the counts in a receipt.
-- That following `next` skips no reading, whichever list's cursor it starts with (13).
-- That misting on a timer, and probes that take turns, name no source.
-- That a token can use any number of idempotency keys. test/many_keys.py tries 115,200 in a day.
-- Who may use each route.
-- That data from an earlier build opens.
+These rules are only tested too:
+- Swapping two zones only changes the lag's sign.
+- Dashboards hear of each change, by `/events` and `/changes`.
+- An answer is kept, and isn't worked out again, while its revision stays the same.
+- The lists of readings, of clocks and of ignored sensors are right, and so are a receipt's counts.
+- Following `next` skips no reading, whichever list's cursor it starts with (13).
+- Misting on a timer, and probes that take turns, name neither of two zones as a source, so long as
+  the limit admits both the lag and its echo.
+- A token can use any number of idempotency keys. test/many_keys.py tries 115,200 in a day.
+- A stranger can only use `/healthz`, and a sensor can only post readings besides.
+- Data from earlier builds opens, and the last build's cursors still work.
 
-test/reference.py compares the built server's receipts, answers, exports, reports and lists of
+The server checks some rules as it runs. They are the ranges of inputs, the limits on pairs, offsets
+and ignored sensors, and that a pair is two different zones in the order of their names.
+
+`stet prove --thorough` runs the proofs, and `stet test --thorough --scripts` runs the tests. Those
+in src/scenes/ run the whole server on a simulated network, disk and clock, and the scripts in test/
+run the built one. test/reference.py compares its receipts, answers, exports, reports and lists of
 changed windows with a plain version in Python, exactly, with many ties, and as the map, the
 settings and the offsets change. test/ignored.py does so as sensors are ignored and brought back,
 and test/trial_weeks.py for lifelike weeks of readings that repeat. slow/largest_reports.py runs the
-largest reports, and isn't part of the gate.
-
-Checked at run time: the ranges of inputs, the limits on pairs, offsets and ignored sensors, and
-that a pair is two different zones in the order of their names.
+largest reports, and has to be run by hand.
