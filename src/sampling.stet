@@ -61,6 +61,7 @@ pub fn samples_in(state: State, zone: Str, window: Window) -> Samples {
   sensors = state.sensors_in(zone)
   spans = spans_sent(window, sensors.offsets_in_use())
   for done, span in spans {
+    // The sampler stays on this window, and only its totals change.
     invariant sampler.grid == state.tuning.grid() and sampler.start == window.start
 
     // Each step's totals are those of the spans so far.

@@ -46,6 +46,8 @@ pub proof fn order_of_arrival_is_lost(
   // Each order keeps one of the readings for a key, and they all have the same value.
   prove every key: ReadingKey { latest(arrivals, key) == latest(shuffled, key) } by {
     latest_is_one_of_them(arrivals, key)
+
+    // The same goes for the other order.
     latest_is_one_of_them(shuffled, key)
   }
 }
